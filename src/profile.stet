@@ -1,0 +1,104 @@
+// Carbon against depth at the end of a schedule, as a sum of error function curves.
+//
+// Each change of the furnace's potential starts one curve, which spreads until the run ends:
+//
+//   carbon = steel + (boost - steel) * curve(total time) - (boost - diffuse) * curve(diffuse time)
+//   curve(t) = erfc(depth / (2 * sqrt(D * t)))
+import ./erfc { Libm }
+
+// Percent by weight. Decimals make a level that's exactly on a limit compare as equal to it.
+pub type Percent = Decimal(6)
+
+// The model is of carbon that's dissolved in austenite, which holds at most 2.11%.
+pub type Carbon = Percent
+  where 0 <= it <= 2.11, "has to be a percentage from 0 to 2.11, such as 0.8"
+
+// The diffusion coefficient of carbon, in mm²/s.
+pub type Diffusion = F64 where 0.0 < it <= F64.max_value(), "has to be above 0"
+
+// What stays the same, whichever times are tried. `boost` and `diffuse` are furnace potentials.
+pub data Conditions { steel: Carbon, boost: Carbon, diffuse: Carbon, diffusion: Diffusion }
+  where diffuse <= boost
+
+pub fn Conditions.lowest(self) -> Carbon { min(@steel, @diffuse) }
+pub fn Conditions.highest(self) -> Carbon { max(@steel, @boost) }
+
+// Whole minutes. A stage of no minutes is left out of the run.
+pub data Schedule { boost: Size, diffuse: Size }
+
+pub fn Schedule.total(self) -> Int { @boost + @diffuse }
+
+pub data Profile { conditions: Conditions, schedule: Schedule }
+
+// A depth is in mm.
+pub data Reading { depth: F64, carbon: Carbon }
+
+pub data CarbonOutOfBounds { depth: F64, carbon: Percent, lowest: Carbon, highest: Carbon }
+
+// The depth at which the argument of erfc is 1. Taking the roots apart keeps it finite and above 0
+// for any diffusion figure.
+fn Conditions.spread(self, minutes: Int) -> F64 {
+  2.0 * @diffusion.sqrt() * (60.0 * F64(minutes)).sqrt()
+}
+
+// How much of a change of potential has arrived at `depth`, from 0 to 1.
+fn Conditions.curve(self, depth: F64, minutes: Int) -> F64 {
+  if minutes == 0 { 0.0 } else { erfc.checked(depth / @spread(minutes)) }
+}
+
+// Every carbon figure that the program works out comes from here.
+pub fn Profile.read(self, depth: F64) -> Reading {
+  require depth >= 0.0
+
+  claim if succeeds {
+    levels = [@conditions.steel, @conditions.boost, @conditions.diffuse]
+    levels.any(level => level <= result.carbon) and levels.any(level => level >= result.carbon)
+  }
+
+  claim if succeeds { result.depth == depth }
+  claim if succeeds {
+    every Libm.erfc(z) returned answer { erfc.is_possible(z, answer) }
+  }
+
+  Conditions { steel, boost, diffuse, .. } = @conditions
+  gained = F64(boost - steel) * @conditions.curve(depth, @schedule.total())
+  lost = F64(boost - diffuse) * @conditions.curve(depth, @schedule.diffuse)
+  carbon = Percent.from_float(F64(steel) + gained - lost, :half_even)
+    else panic("each term of the sum is a few percent at most")
+
+  lowest = @conditions.lowest()
+  highest = @conditions.highest()
+  if not (lowest <= carbon <= highest) { fail CarbonOutOfBounds { depth, carbon, lowest, highest } }
+  Reading { depth, carbon }
+}
+
+// The richest point. After a short diffuse it's under the surface, where the slopes of the two
+// curves cancel. They do so at one depth at most, so the profile only falls from there on.
+pub fn Profile.peak(self) -> Reading {
+  require @conditions.steel < @conditions.boost
+
+  Conditions { steel, boost, diffuse, .. } = @conditions
+  if @schedule.boost == 0 or @schedule.diffuse == 0 { return @read(0.0) }
+
+  total = F64(@schedule.total())
+  slope_ratio = F64(boost - diffuse) / F64(boost - steel) * (total / F64(@schedule.diffuse)).sqrt()
+  if slope_ratio <= 1.0 { return @read(0.0) }
+
+  z = (slope_ratio.ln() * total / F64(@schedule.boost)).sqrt()
+  @read(z * @conditions.spread(@schedule.diffuse))
+}
+
+// The depth down to which there's at least `level`, or 0 if the surface has less.
+pub fn Profile.case_depth(self, level: Carbon) -> F64 {
+  require @conditions.steel < level
+
+  if @read(0.0).carbon < level { return 0.0 }
+
+  // erfc(6) is about 2e-17, so the steel is untouched at six times the spread.
+  var inside = 0.0, outside = 6.0 * @conditions.spread(@schedule.total())
+  loop {
+    middle = (inside + outside) / 2.0
+    if not (inside < middle < outside) { return inside }
+    if @read(middle).carbon >= level { inside = middle } else { outside = middle }
+  }
+}
