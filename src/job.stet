@@ -1,0 +1,45 @@
+// What the heat treater asks for, and what her furnace can do.
+import ./profile { Carbon, Conditions, Diffusion, Percent }
+
+pub type Millimeters = Decimal(3)
+pub type Depth = Millimeters where it > 0, "has to be above 0"
+pub type RunTime = Duration where it >= 1m, "has to be at least 1m"
+pub type Margin = Int where 0 <= it <= 100, "has to be from 0 to 100"
+
+pub data Job {
+  steel: Carbon,
+  case_depth: Depth,
+  case_carbon: Carbon = 0.4,
+  surface: Carbon,
+  tolerance: Carbon = 0.05,
+  min_potential: Carbon,
+  max_potential: Carbon,
+  max_time: RunTime,
+  diffusion: Diffusion,
+  margin: Margin = 5,
+}
+  where steel < case_carbon, "--steel has to be below --case-carbon, or the case has no end",
+    case_carbon < surface, "--surface has to be above --case-carbon",
+    min_potential <= max_potential, "--min-potential is above --max-potential"
+
+pub fn Job.leanest_surface(self) -> Percent { @surface - @tolerance }
+pub fn Job.richest_surface(self) -> Percent { @surface + @tolerance }
+pub fn Job.max_minutes(self) -> Size { @max_time / 1m }
+
+// The case depth with the safety margin added, in mm.
+pub fn Job.aimed_depth(self) -> F64 { F64(@case_depth) * (1.0 + F64(@margin) / 100.0) }
+
+// The very surface ends at the furnace's last potential, so the furnace has to have one in range.
+pub fn Job.can_hold_surface(self) -> Bool {
+  @min_potential <= @richest_surface() and @max_potential >= @leanest_surface()
+}
+
+// The boost is as rich as the furnace allows. The diffuse is at the wanted surface carbon, or as
+// near to it as the furnace can hold.
+pub fn Job.conditions(self) -> Conditions {
+  claim result.steel == @steel and result.diffusion == @diffusion
+  claim @min_potential <= result.diffuse <= result.boost <= @max_potential
+
+  diffuse = min(max(@surface, @min_potential), @max_potential)
+  Conditions { steel: @steel, boost: @max_potential, diffuse, diffusion: @diffusion }
+}
