@@ -29,11 +29,6 @@ pub fn Job.max_minutes(self) -> Size { @max_time / 1m }
 // The case depth with the safety margin added, in mm.
 pub fn Job.aimed_depth(self) -> F64 { F64(@case_depth) * (1.0 + F64(@margin) / 100.0) }
 
-// The very surface ends at the furnace's last potential, so the furnace has to have one in range.
-pub fn Job.can_hold_surface(self) -> Bool {
-  @min_potential <= @richest_surface() and @max_potential >= @leanest_surface()
-}
-
 // The boost is as rich as the furnace allows. The diffuse is at the wanted surface carbon, or as
 // near to it as the furnace can hold.
 pub fn Job.conditions(self) -> Conditions {

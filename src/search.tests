@@ -2,11 +2,15 @@ import ./erfc { Libm }
 import ./model { SmallJob, gears }
 
 test "a batch of gears gets the schedule that trying them all finds" {
-  expect shortest(gears) is some(schedule) and schedule == model.shortest(gears)
+  expect model.shortest(gears) == shortest(gears)
 }
 
 test "any small job gets the schedule that trying them all finds" (small: SmallJob) {
-  expect shortest(small.job()) == model.shortest(small.job())
+  job = small.job()
+  match model.shortest(job) {
+    some(schedule) => expect shortest(job) == schedule
+    none => expect shortest(job) fails Blocked { .. }
+  }
 }
 
 // Generated jobs often have no schedule, and each of these has one.
@@ -21,23 +25,64 @@ test "so do jobs that need both stages" {
     max_time: 24h,
   }
 
-  schedule = shortest(job) else panic("a day is enough")
+  schedule = shortest(job)
   expect schedule.diffuse > 0
-  expect schedule == model.shortest(Job { ..job, max_time: min(schedule.total(), 1440) * 1m })
+  expect model.shortest(Job { ..job, max_time: schedule.total() * 1m }) == schedule
 }
 
 test "there's no diffuse if the boost is within the tolerance" {
-  expect shortest(Job { ..gears, max_potential: each(0.75, 0.8, 0.85) }) is some(schedule)
-    and schedule.diffuse == 0
+  expect shortest(Job { ..gears, max_potential: each(0.75, 0.8, 0.85) }).diffuse == 0
 }
 
 test "a schedule may take all of the time allowed, and no more" {
-  schedule = shortest(gears) else panic("the gears have a schedule")
+  schedule = shortest(gears)
   expect shortest(Job { ..gears, max_time: schedule.total() * 1m }) == schedule
-  expect shortest(Job { ..gears, max_time: schedule.total() * 1m - 1s }) is none
+  expect shortest(Job { ..gears, max_time: schedule.total() * 1m - 1s }) fails Blocked { .. }
 }
 
 test "allowing a thousand years changes nothing, and takes few more tries" {
   expect shortest(Job { ..gears, max_time: 8_766_000h }) == shortest(gears)
   expect Libm.erfc.calls.size < 2000
+}
+
+fn obstacles_to(job: Job) -> List<Obstacle> {
+  _ = shortest(job) catch Blocked(blocked) { return blocked.obstacles }
+  []
+}
+
+test "too short a run blames the case depth, and says how deep it gets" {
+  expect obstacles_to(Job { ..gears, max_time: 1h }) is [:too_shallow(depth)]
+    and depth.is_near(0.518, 0.001)
+}
+
+test "a furnace that can't hold the surface's level blames the surface" {
+  expect obstacles_to(Job { ..gears, max_potential: 0.749999 }) == [:furnace_too_lean]
+  expect obstacles_to(Job { ..gears, min_potential: 0.850001 }) == [:furnace_too_rich]
+  expect obstacles_to(Job { ..gears, min_potential: 0.85 }) == []
+}
+
+test "a furnace that can't make any case blames both" {
+  expect obstacles_to(Job { ..gears, min_potential: 0, max_potential: each(0, 0.2, 0.39) })
+    == [:too_shallow(0.0), :furnace_too_lean]
+}
+
+test "time to boost but not to diffuse blames the surface" {
+  // Boosting alone would reach the depth in 123 minutes.
+  job = Job { ..gears, surface: 0.5, min_potential: 0.4, max_potential: 1.4, max_time: 130m }
+  expect obstacles_to(job) is [:no_time_to_diffuse(depth)] and depth.is_near(0.795, 0.001)
+}
+
+test "a target is blamed only if trying every schedule bears that out" (small: SmallJob) {
+  job = small.job()
+  schedules = model.every_schedule(job)
+  can_be_deep = schedules.any(schedule => model.meets_depth(job, schedule))
+  obstacles = obstacles_to(job)
+  expect obstacles.any(obstacle => obstacle is :too_shallow(_)) == not can_be_deep
+
+  can_meet_surface = schedules.any(schedule => model.meets_surface(job, schedule))
+  expect (obstacles.has(:furnace_too_lean) or obstacles.has(:furnace_too_rich))
+    == not can_meet_surface
+
+  expect obstacles.any(obstacle => obstacle is :no_time_to_diffuse(_))
+    == (can_be_deep and can_meet_surface and model.shortest(job) is none)
 }
