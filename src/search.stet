@@ -1,4 +1,5 @@
 // Finds the shortest schedule, to the minute, that meets both targets, or what stands in the way.
+import ./erfc { Libm }
 import ./job { Job }
 import ./profile { Profile, Schedule }
 
@@ -54,6 +55,11 @@ fn least_diffuse(job: Job, total: Size, at_least: Size) -> Size {
 // total. This raises each in turn until neither has to rise. No schedule that works has a smaller
 // total or diffuse than the ones held here, so the first that works is the shortest.
 fn leapfrog(job: Job) -> Schedule? {
+  claim if succeeds { Profile.read never failed }
+  claim if succeeds {
+    every Libm.erfc(z) returned answer { erfc.is_possible(z, answer) }
+  }
+
   var total = 0, diffuse = 0
   loop {
     total = try first_passing(total, job.max_minutes(), minutes => {
@@ -68,6 +74,11 @@ fn leapfrog(job: Job) -> Schedule? {
 
 // Fails with Blocked if no schedule meets both targets.
 pub fn shortest(job: Job) -> Schedule {
+  claim if succeeds { Profile.read never failed }
+  claim if succeeds {
+    every Libm.erfc(z) returned answer { erfc.is_possible(z, answer) }
+  }
+
   longest = job.max_minutes()
   all_boost = profile_of(job, longest, 0)
 

@@ -1,4 +1,3 @@
-import ./erfc { Libm }
 import ./model { SmallJob, gears }
 
 test "a batch of gears gets the schedule that trying them all finds" {

@@ -1,0 +1,103 @@
+// A recommendation. The search only proposes times. They're read again and checked here, and the
+// claims say that no Plan can skip the check.
+import ./erfc { Libm }
+import ./job { Job }
+import ./profile { Profile, Reading, Schedule }
+import ./search { Contradiction }
+
+pub type Plan {
+  pub readonly job: Job,
+  pub readonly profile: Profile,
+  pub readonly surface: Reading,
+  pub readonly peak: Reading,
+  pub readonly wanted: Reading,  // at the case depth that was asked for
+  pub readonly aimed: Reading,   // at that depth with the margin
+  pub readonly case_depth: F64,  // what the schedule gives, in mm
+  pub readonly rows: List<Reading>,
+}
+  // **The case is deep enough,** and no row has a soft spot inside it.
+  claim @wanted.depth == F64(@job.case_depth) and @wanted.carbon >= @job.case_carbon
+  claim @aimed.depth == @job.aimed_depth() and @aimed.carbon >= @job.case_carbon
+  claim every row in @rows {
+    if row.depth <= @wanted.depth { row.carbon >= @job.case_carbon }
+  }
+
+  // **The surface is within the tolerance,** and nothing that was read under it is richer.
+  claim @surface.depth == 0.0 and (@surface.carbon - @job.surface).abs() <= @job.tolerance
+  claim @peak.carbon - @job.surface <= @job.tolerance
+  claim every row in @rows { row.carbon - @job.surface <= @job.tolerance }
+
+  // **It fits the furnace,** and is worked out for this steel and this diffusion figure.
+  claim (@profile.schedule.boost + @profile.schedule.diffuse) * 60_000_000 <= @job.max_time.micros()
+  claim @job.min_potential <= @profile.conditions.boost <= @job.max_potential
+  claim @job.min_potential <= @profile.conditions.diffuse <= @job.max_potential
+  claim @profile.conditions.steel == @job.steel and @profile.conditions.diffusion == @job.diffusion
+
+// Fails with search.Blocked if no schedule works. Any other failure means that the arithmetic can't
+// be trusted.
+pub fn recommend(job: Job) -> Plan {
+  claim if succeeds { identical(result.job, job) }
+
+  // One bad figure is enough to offer nothing, even if it was for times that the search dropped.
+  claim if succeeds { Profile.read never failed }
+  claim if succeeds {
+    every Libm.erfc(z) returned answer { erfc.is_possible(z, answer) }
+  }
+
+  Plan.checked(job, search.shortest(job))
+}
+
+fn Plan.checked(job: Job, schedule: Schedule) -> Plan {
+  claim if succeeds {
+    identical(result.job, job) and result.profile.schedule == schedule
+  }
+
+  // What's checked was read from the profile that's recommended.
+  claim before Profile.read(used, _) {
+    used.conditions == job.conditions() and used.schedule == schedule
+  }
+
+  claim if succeeds {
+    Profile.read returned result.surface
+      and Profile.read returned result.wanted
+      and Profile.read returned result.aimed
+      and Profile.peak returned result.peak
+  }
+
+  profile = Profile { conditions: job.conditions(), schedule }
+  wanted = profile.read(F64(job.case_depth))
+  aimed = profile.read(job.aimed_depth())
+  if min(wanted.carbon, aimed.carbon) < job.case_carbon { fail Contradiction {} }
+
+  surface = profile.read(0.0)
+  peak = profile.peak()
+  if surface.carbon < job.leanest_surface() { fail Contradiction {} }
+  if max(surface.carbon, peak.carbon) > job.richest_surface() { fail Contradiction {} }
+  if schedule.total() > job.max_minutes() { fail Contradiction {} }
+
+  case_depth = profile.case_depth(job.case_carbon)
+  rows = table_depths(case_depth).map(depth => profile.read(depth))
+  if rows.any(row => row.carbon > job.richest_surface()) { fail Contradiction {} }
+  if rows.any(row => row.depth <= wanted.depth and row.carbon < job.case_carbon) {
+    fail Contradiction {}
+  }
+
+  Plan { job, profile, surface, peak, wanted, aimed, case_depth, rows }
+}
+
+const max_table_steps = 25
+
+// Depths from the surface to twice the case depth, in round steps of at least 0.001 mm.
+fn table_depths(case_depth: F64) -> List<F64> {
+  end_microns = 2000.0 * case_depth
+  var decade = 1.0
+  loop {
+    for step in [decade, 2.0 * decade, 5.0 * decade] {
+      if (end_microns / step).ceil().to_int(0, max_table_steps) is some(steps) {
+        return List.filled_by(steps + 1, i => F64(i) * step / 1000.0)
+      }
+    }
+
+    decade *= 10.0
+  }
+}

@@ -1,0 +1,64 @@
+import ./erfc { ImpossibleErfc }
+import ./model { SmallJob, gears }
+import ./search { Blocked }
+
+test "the gears' plan meets both targets" {
+  plan = recommend(gears)
+  expect plan.profile.schedule == Schedule { boost: 150, diffuse: 8 }
+  expect plan.surface.carbon == 0.8 and 0.84 < plan.peak.carbon <= 0.85
+  expect 0.84 <= plan.case_depth < 0.845
+}
+
+test "the check refuses times that are too shallow, too rich or too long" {
+  (boost, diffuse) = each((0, 0), (149, 8), (158, 0), (151, 7), (600, 121))
+  expect Plan.checked(gears, Schedule { boost, diffuse }) fails Contradiction {}
+}
+
+test "the check refuses a surface that's too lean" {
+  job = Job { ..gears, max_potential: 0.7 }
+  expect Plan.checked(job, Schedule { boost: 700, diffuse: 0 }) fails Contradiction {}
+}
+
+test "the check accepts times that work, though they aren't the shortest" {
+  expect Plan.checked(gears, Schedule { boost: 600, diffuse: 120 }).case_depth > 1.5
+}
+
+test "the table has round depths, and goes well past the case" {
+  expect table_depths(0.001) == [0.0, 0.001, 0.002]
+  expect table_depths(0.84) == List.filled_by(18, i => F64(i) / 10.0)
+  expect table_depths(1.26) == List.filled_by(14, i => F64(i) / 5.0)
+}
+
+test "any plan meets both targets by the model's arithmetic" (small: SmallJob) {
+  job = small.job()
+  plan = recommend(job) catch Blocked(_) { return }
+  schedule = plan.profile.schedule
+  expect model.meets_depth(job, schedule) and model.meets_surface(job, schedule)
+  for row in plan.rows {
+    expect F64(row.carbon).is_near(model.carbon(job, schedule, row.depth), 1e-6)
+  }
+}
+
+test "any job at all gets a plan or an obstacle" (job: Job) {
+  _ = recommend(job) catch Blocked(_) { return }
+}
+
+// Answers truly, apart from one call.
+type FaultyLibm { bad_call: Int, calls_made: Int = 0 }
+
+FaultyLibm is Libm {
+  fn erfc(edit self, z: F64) -> F64 {
+    @calls_made += 1
+    if @calls_made == @bad_call { F64.nan() } else { z.erfc() }
+  }
+}
+
+test "there's no plan, whichever call of erfc goes wrong" {
+  var counter = FaultyLibm { bad_call: 0 }
+  with Libm = edit counter { _ = recommend(gears) }
+  expect counter.calls_made > 100
+
+  for bad_call in 1..=counter.calls_made {
+    with Libm = FaultyLibm { bad_call } { expect recommend(gears) fails ImpossibleErfc { .. } }
+  }
+}
