@@ -1,4 +1,5 @@
 // What the heat treater asks for, and what her furnace can do.
+import cli
 import ./profile { Carbon, Conditions, Diffusion, Percent }
 
 pub type Millimeters = Decimal(3)
@@ -6,21 +7,35 @@ pub type Depth = Millimeters where it > 0, "has to be above 0"
 pub type RunTime = Duration where it >= 1m, "has to be at least 1m"
 pub type Margin = Int where 0 <= it <= 100, "has to be from 0 to 100"
 
+// Finds the shortest boost and diffuse times for a case depth and a surface carbon.
 pub data Job {
-  steel: Carbon,
-  case_depth: Depth,
-  case_carbon: Carbon = 0.4,
-  surface: Carbon,
-  tolerance: Carbon = 0.05,
-  min_potential: Carbon,
-  max_potential: Carbon,
-  max_time: RunTime,
-  diffusion: Diffusion,
-  margin: Margin = 5,
+  steel: Carbon,              // the steel's starting carbon
+  case_depth: Depth,          // the case depth that you want
+  case_carbon: Carbon = 0.4,  // the carbon at which the case ends
+  surface: Carbon,            // the surface carbon that you want
+  tolerance: Carbon = 0.05,   // how far the surface may be from that
+  min_potential: Carbon,      // the furnace's lowest carbon potential
+  max_potential: Carbon,      // its highest
+  max_time: RunTime,          // the longest run, such as 12h or 7h30m
+  diffusion: Diffusion,       // carbon's diffusion coefficient in mm²/s, such as 2.5e-5
+  margin: Margin = 5,         // how much deeper to aim, for safety
 }
   where steel < case_carbon, "--steel has to be below --case-carbon, or the case has no end",
     case_carbon < surface, "--surface has to be above --case-carbon",
     min_potential <= max_potential, "--min-potential is above --max-potential"
+
+pub Job is cli.Cli {
+  steel as "--steel PERCENT",
+  case_depth as "--case-depth MM",
+  case_carbon as "--case-carbon PERCENT",
+  surface as "--surface PERCENT",
+  tolerance as "--tolerance PERCENT",
+  min_potential as "--min-potential PERCENT",
+  max_potential as "--max-potential PERCENT",
+  max_time as "--max-time TIME",
+  diffusion as "--diffusion D",
+  margin as "--margin PERCENT"
+}
 
 pub fn Job.leanest_surface(self) -> Percent { @surface - @tolerance }
 pub fn Job.richest_surface(self) -> Percent { @surface + @tolerance }

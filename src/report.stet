@@ -1,0 +1,124 @@
+// Words a plan, or the obstacles to one, for the heat treater.
+import unicode
+import ./job { Job }
+import ./plan { Plan }
+import ./profile { Percent, Reading }
+import ./search { Obstacle }
+
+pub fn recommendation(plan: Plan) -> Text {
+  [times(plan), results(plan), carbon_table(plan), assumptions].join("\n")
+}
+
+fn times(plan: Plan) -> Text {
+  conditions = plan.profile.conditions
+  schedule = plan.profile.schedule
+  """
+    Recommended schedule for steel with {level(conditions.steel)} carbon
+      Boost    {stage(schedule.boost, conditions.boost)}
+      Diffuse  {stage(schedule.diffuse, conditions.diffuse)}
+      Total    {clock(schedule.total())}
+
+    """
+}
+
+fn stage(minutes: Int, potential: Percent) -> Text {
+  if minutes == 0 {
+    "none"
+  } else {
+    "{clock(minutes)} at a carbon potential of {level(potential)}"
+  }
+}
+
+fn results(plan: Plan) -> Text {
+  job = plan.job
+  """
+    Predicted result
+      Case depth      {reached(plan.case_depth)} (wanted: {wanted_depth(job)})
+      Surface carbon  {carbon(plan.surface)}% (wanted: {wanted_surface(job)})
+      Richest point   {carbon(plan.peak)}%, at a depth of {plan.peak.depth.to_fixed(3)} mm
+
+    """
+}
+
+const marks_per_percent = 50
+
+fn carbon_table(plan: Plan) -> Text {
+  var rows: List<List<Text>> = [["Depth (mm)", "Carbon (%)", "# is case, and - is below it"]]
+  for row in plan.rows {
+    mark = if row.carbon >= plan.job.case_carbon { "#" } else { "-" }
+    bar = mark.repeat((row.carbon * marks_per_percent).to_int(:half_up))
+    rows.push([row.depth.to_fixed(3), carbon(row), bar])
+  }
+
+  unicode.format_table(rows, [:right, :right])
+}
+
+const assumptions = """
+  Simplifying assumptions
+    - The surface takes on the furnace's potential at once, and so does each
+      change of potential. Real furnaces and surfaces lag, most of all in short
+      stages, so a real part may need longer in both.
+    - The times are at temperature. Heating, cooling and quenching move no carbon.
+    - One diffusion figure holds throughout. Really it rises with carbon.
+    - The part is flat, and much thicker than its case. Tooth tips and corners
+      take up more carbon, and roots less.
+    - The steel starts uniform, and all of its carbon stays dissolved. Keep the
+      boost below the level at which your steel forms carbides.
+    - Case depth is judged by carbon and not by hardness, before any grinding.
+  Confirm a new schedule with a test piece.
+
+  """
+
+pub fn refusal(job: Job, obstacles: [Obstacle]) -> Text {
+  var text = "No schedule meets both targets.\n"
+  for obstacle in obstacles {
+    text.add("\nThe obstacle is {target(job, obstacle)}.\n{explanation(job, obstacle)}\n")
+  }
+
+  text
+}
+
+fn target(job: Job, obstacle: Obstacle) -> Text {
+  match obstacle {
+    :too_shallow(_) => "the case depth ({wanted_depth(job)})"
+    :furnace_too_lean | :furnace_too_rich | :no_time_to_diffuse(_) => {
+      "the surface carbon ({wanted_surface(job)})"
+    }
+  }
+}
+
+fn explanation(job: Job, obstacle: Obstacle) -> Text {
+  longest = clock(job.max_minutes())
+  match obstacle {
+    :too_shallow(depth) => {
+      "Boosting at {level(job.max_potential)} for all of the {longest} reaches only {reached(depth)}."
+    }
+    :furnace_too_lean => "The furnace can't go above {level(job.max_potential)}."
+    :furnace_too_rich => "The furnace can't go below {level(job.min_potential)}."
+    :no_time_to_diffuse(depth) => """
+      Every run that's deep enough leaves more than {level(job.richest_surface())} at or under the surface.
+      With enough diffusing to lower that, {longest} reaches only {reached(depth)}.
+      """
+  }
+}
+
+fn wanted_depth(job: Job) -> Text {
+  "{job.case_depth} mm to {level(job.case_carbon)} carbon, plus a {job.margin}% margin"
+}
+
+fn wanted_surface(job: Job) -> Text { "{level(job.surface)}, give or take {level(job.tolerance)}" }
+
+fn clock(minutes: Int) -> Text { "{minutes / 60} h {(minutes % 60).zero_pad(2)} min" }
+
+// Rounds down, so that a case never looks deeper than it is.
+fn reached(depth: F64) -> Text { "{((depth * 1000.0).floor() / 1000.0).to_fixed(3)} mm" }
+
+fn carbon(reading: Reading) -> Text { F64(reading.carbon).to_fixed(3) }
+
+// A level that the user gave, with all of its digits and at least two places.
+fn level(percent: Percent) -> Text {
+  digits = percent.text()
+  var end = digits.size
+  while digits[end - 1] == '0' and digits[end - 3] != '.' { end -= 1 }
+  "{digits[..end]}%"
+}

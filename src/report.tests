@@ -1,0 +1,10 @@
+test "a level keeps every digit that was given" {
+  expect [level(0), level(0.8), level(1), level(0.185), level(0.000001)]
+    == ["0.00%", "0.80%", "1.00%", "0.185%", "0.000001%"]
+}
+
+test "times are in hours and minutes" {
+  expect [clock(8), clock(60), clock(1501)] == ["0 h 08 min", "1 h 00 min", "25 h 01 min"]
+}
+
+expect reached(0.7999) == "0.799 mm"
