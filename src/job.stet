@@ -2,6 +2,10 @@
 import cli
 import ./profile { Carbon, Conditions, Diffusion, Percent }
 
+// Profiles are worked out a thousand times more finely than this, so that their rounding is small
+// beside any gap between two levels. A tiny gap would also make the search crawl.
+pub type Level = Carbon where it.units % 1000 == 0, "has to be a multiple of 0.001"
+
 pub type Millimeters = Decimal(3)
 pub type Depth = Millimeters where it > 0, "has to be above 0"
 pub type RunTime = Duration where it >= 1m, "has to be at least 1m"
@@ -9,16 +13,16 @@ pub type Margin = Int where 0 <= it <= 100, "has to be from 0 to 100"
 
 // Finds the shortest boost and diffuse times for a case depth and a surface carbon.
 pub data Job {
-  steel: Carbon,              // the steel's starting carbon
-  case_depth: Depth,          // the case depth that you want
-  case_carbon: Carbon = 0.4,  // the carbon at which the case ends
-  surface: Carbon,            // the surface carbon that you want
-  tolerance: Carbon = 0.05,   // how far the surface may be from that
-  min_potential: Carbon,      // the furnace's lowest carbon potential
-  max_potential: Carbon,      // its highest
-  max_time: RunTime,          // the longest run, such as 12h or 7h30m
-  diffusion: Diffusion,       // carbon's diffusion coefficient in mm²/s, such as 2.5e-5
-  margin: Margin = 5,         // how much deeper to aim, for safety
+  steel: Level,              // the steel's starting carbon
+  case_depth: Depth,         // the case depth that you want
+  case_carbon: Level = 0.4,  // the carbon at which the case ends
+  surface: Level,            // the surface carbon that you want
+  tolerance: Level = 0.05,   // how far the surface may be from that
+  min_potential: Level,      // the furnace's lowest carbon potential
+  max_potential: Level,      // its highest
+  max_time: RunTime,         // the longest run, such as 12h or 7h30m
+  diffusion: Diffusion,      // carbon's diffusion coefficient in mm²/s, such as 2.5e-5
+  margin: Margin = 5,        // how much deeper to aim, for safety
 }
   where steel < case_carbon, "--steel has to be below --case-carbon, or the case has no end",
     case_carbon < surface, "--surface has to be above --case-carbon",

@@ -54,6 +54,7 @@ test "a job that makes no sense is refused, and the option is named" {
     ("--surface", "0.4"),
     ("--steel", "-0.1"),
     ("--steel", "0.4"),
+    ("--case-carbon", "0.200001"),
     ("--case-depth", "0"),
     ("--tolerance", "-0.01"),
     ("--min-potential", "1.2"),

@@ -1,5 +1,7 @@
 import ./erfc { ImpossibleErfc }
+import ./job { Depth, Level, Margin, RunTime }
 import ./model { SmallJob, gears }
+import ./profile { Diffusion, Percent }
 import ./search { Blocked }
 
 test "the gears' plan meets both targets" {
@@ -39,7 +41,36 @@ test "any plan meets both targets by the model's arithmetic" (small: SmallJob) {
   }
 }
 
-test "any job at all gets a plan or an obstacle" (job: Job) {
+type Thousandths = Int where 0 <= it <= 2110
+
+fn level(count: Thousandths) -> Level { Percent.units(count * 1000) }
+
+test "any job at all gets a plan or an obstacle" (
+  targets: [Thousandths; 3],
+  potentials: [Thousandths; 2],
+  tolerance: Thousandths,
+  case_depth: Depth,
+  max_time: RunTime,
+  diffusion: Diffusion,
+  margin: Margin,
+) {
+  // The command line refuses a job unless these three rise.
+  rising = targets.sorted()
+  if not (rising[0] < rising[1] < rising[2]) { return }
+
+  job = Job {
+    steel: level(rising[0]),
+    case_depth,
+    case_carbon: level(rising[1]),
+    surface: level(rising[2]),
+    tolerance: level(tolerance),
+    min_potential: level(min(potentials[0], potentials[1])),
+    max_potential: level(max(potentials[0], potentials[1])),
+    max_time,
+    diffusion,
+    margin,
+  }
+
   _ = recommend(job) catch Blocked(_) { return }
 }
 

@@ -55,8 +55,8 @@ test "too short a run blames the case depth, and says how deep it gets" {
 }
 
 test "a furnace that can't hold the surface's level blames the surface" {
-  expect obstacles_to(Job { ..gears, max_potential: 0.749999 }) == [:furnace_too_lean]
-  expect obstacles_to(Job { ..gears, min_potential: 0.850001 }) == [:furnace_too_rich]
+  expect obstacles_to(Job { ..gears, max_potential: 0.749 }) == [:furnace_too_lean]
+  expect obstacles_to(Job { ..gears, min_potential: 0.851 }) == [:furnace_too_rich]
   expect obstacles_to(Job { ..gears, min_potential: 0.85 }) == []
 }
 

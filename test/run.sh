@@ -35,3 +35,7 @@ expect_text usage
 expect_exit 0 --max-time 300000000h --case-depth 5000
 expect_exit 0 --diffusion 1.7e308
 expect_exit 1 --max-time 300000000h --diffusion 5e-324
+
+# The slowest search: the levels are as close as they can be, so each round gains very little.
+expect_exit 0 --max-time 300000000h --case-depth 3000 --case-carbon 0.201 --surface 0.202 \
+  --tolerance 0 --min-potential 0 --max-potential 2.11
