@@ -1,10 +1,7 @@
 // What the heat treater asks for, and what her furnace can do.
 import cli
-import ./profile { Carbon, Conditions, Diffusion, Percent }
-
-// Profiles are worked out a thousand times more finely than this, so that their rounding is small
-// beside any gap between two levels. A tiny gap would also make the search crawl.
-pub type Level = Carbon where it.units % 1000 == 0, "has to be a multiple of 0.001"
+import ./profile { Conditions, Diffusion, Level, Percent }
+import ./steel { Steel }
 
 pub type Millimeters = Decimal(3)
 pub type Depth = Millimeters where it > 0, "has to be above 0"
@@ -13,7 +10,8 @@ pub type Margin = Int where 0 <= it <= 100, "has to be from 0 to 100"
 
 // Finds the shortest boost and diffuse times for a case depth and a surface carbon.
 pub data Job {
-  steel: Level,              // the steel's starting carbon
+  // starting carbon in percent, or 1018, 4320, 5120, 8620, 9310, 16MnCr5, 18CrNiMo7-6
+  steel: Steel,
   case_depth: Depth,         // the case depth that you want
   case_carbon: Level = 0.4,  // the carbon at which the case ends
   surface: Level,            // the surface carbon that you want
@@ -24,12 +22,12 @@ pub data Job {
   diffusion: Diffusion,      // carbon's diffusion coefficient in mm²/s, such as 2.5e-5
   margin: Margin = 5,        // how much deeper to aim, for safety
 }
-  where steel < case_carbon, "--steel has to be below --case-carbon, or the case has no end",
+  where steel.carbon < case_carbon, "--steel has to be below --case-carbon, or the case has no end",
     case_carbon < surface, "--surface has to be above --case-carbon",
     min_potential <= max_potential, "--min-potential is above --max-potential"
 
 pub Job is cli.Cli {
-  steel as "--steel PERCENT",
+  steel as "--steel STEEL",
   case_depth as "--case-depth MM",
   case_carbon as "--case-carbon PERCENT",
   surface as "--surface PERCENT",
@@ -51,9 +49,9 @@ pub fn Job.aimed_depth(self) -> F64 { F64(@case_depth) * (1.0 + F64(@margin) / 1
 // The boost is as rich as the furnace allows. The diffuse is at the wanted surface carbon, or as
 // near to it as the furnace can hold.
 pub fn Job.conditions(self) -> Conditions {
-  claim result.steel == @steel and result.diffusion == @diffusion
+  claim result.steel == @steel.carbon and result.diffusion == @diffusion
   claim @min_potential <= result.diffuse <= result.boost <= @max_potential
 
   diffuse = min(max(@surface, @min_potential), @max_potential)
-  Conditions { steel: @steel, boost: @max_potential, diffuse, diffusion: @diffusion }
+  Conditions { steel: @steel.carbon, boost: @max_potential, diffuse, diffusion: @diffusion }
 }

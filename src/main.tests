@@ -14,7 +14,7 @@ const gears_report: [u8] = embed "../test/gears.out"
 fn gears_with(changes: Str) -> List<Text> { "{gears} {changes}".words().map(word => Text(word)) }
 
 test "the gears get times, a table and the assumptions" {
-  Env.arguments = gears_with("")
+  Env.arguments = gears_with(each("", "--steel 8620"))
   expect main() == 0 and Stdout.out == gears_report and Log.lines.is_empty()
 }
 
@@ -54,6 +54,7 @@ test "a job that makes no sense is refused, and the option is named" {
     ("--surface", "0.4"),
     ("--steel", "-0.1"),
     ("--steel", "0.4"),
+    ("--steel", "4140"),
     ("--case-carbon", "0.200001"),
     ("--case-depth", "0"),
     ("--tolerance", "-0.01"),

@@ -2,9 +2,10 @@
 // It tries every schedule, looks for the peak by sampling, and uses Stet's erfc and not C's.
 import ./job { Job, Millimeters }
 import ./profile { Percent, Schedule }
+import ./steel { Steel }
 
 pub const gears = Job {
-  steel: 0.2,
+  steel: Steel { carbon: 0.2 },
   case_depth: 0.8,
   surface: 0.8,
   min_potential: 0.6,
@@ -30,7 +31,7 @@ fn points(count: Int) -> Percent { Percent.units(count * 10_000) }
 
 pub fn SmallJob.job(self) -> Job {
   Job {
-    steel: points(@steel),
+    steel: Steel { carbon: points(@steel) },
     case_depth: Millimeters.units(@microns),
     case_carbon: points(@steel + @case_above_steel),
     surface: points(@steel + @case_above_steel + @surface_above_case),
@@ -51,7 +52,9 @@ pub fn carbon(job: Job, schedule: Schedule, depth: F64) -> F64 {
   furnace = arrived(job, schedule.boost + schedule.diffuse, depth)
   late = arrived(job, schedule.diffuse, depth)
   diffuse = F64(job.surface).clamp(F64(job.min_potential), F64(job.max_potential))
-  F64(job.steel) * (1.0 - furnace) + F64(job.max_potential) * (furnace - late) + diffuse * late
+  F64(job.steel.carbon) * (1.0 - furnace)
+    + F64(job.max_potential) * (furnace - late)
+    + diffuse * late
 }
 
 fn arrived(job: Job, minutes: Int, depth: F64) -> F64 {

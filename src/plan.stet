@@ -31,7 +31,8 @@ pub type Plan {
   claim (@profile.schedule.boost + @profile.schedule.diffuse) * 60_000_000 <= @job.max_time.micros()
   claim @job.min_potential <= @profile.conditions.boost <= @job.max_potential
   claim @job.min_potential <= @profile.conditions.diffuse <= @job.max_potential
-  claim @profile.conditions.steel == @job.steel and @profile.conditions.diffusion == @job.diffusion
+  claim @profile.conditions.steel == @job.steel.carbon
+    and @profile.conditions.diffusion == @job.diffusion
 
 // Fails with search.Blocked if no schedule works. Any other failure means that the arithmetic can't
 // be trusted.

@@ -1,8 +1,9 @@
 import ./erfc { ImpossibleErfc }
-import ./job { Depth, Level, Margin, RunTime }
+import ./job { Depth, Margin, RunTime }
 import ./model { SmallJob, gears }
-import ./profile { Diffusion, Percent }
+import ./profile { Diffusion, Level, Percent }
 import ./search { Blocked }
+import ./steel { Steel }
 
 test "the gears' plan meets both targets" {
   plan = recommend(gears)
@@ -59,7 +60,7 @@ test "any job at all gets a plan or an obstacle" (
   if not (rising[0] < rising[1] < rising[2]) { return }
 
   job = Job {
-    steel: level(rising[0]),
+    steel: Steel { carbon: level(rising[0]) },
     case_depth,
     case_carbon: level(rising[1]),
     surface: level(rising[2]),

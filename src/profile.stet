@@ -13,6 +13,11 @@ pub type Percent = Decimal(6)
 pub type Carbon = Percent
   where 0 <= it <= 2.11, "has to be a percentage from 0 to 2.11, such as 0.8"
 
+// A level that the user gives. Profiles are worked out a thousand times more finely than this, so
+// that their rounding is small beside any gap between two levels. A tiny gap would also make the
+// search crawl.
+pub type Level = Carbon where it.units % 1000 == 0, "has to be a multiple of 0.001"
+
 // The diffusion coefficient of carbon, in mm²/s.
 pub type Diffusion = F64 where 0.0 < it <= F64.max_value(), "has to be above 0"
 
