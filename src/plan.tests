@@ -94,3 +94,10 @@ test "there's no plan, whichever call of erfc goes wrong" {
     with Libm = FaultyLibm { bad_call } { expect recommend(gears) fails ImpossibleErfc { .. } }
   }
 }
+
+test "the default margin keeps the case depth if the diffusion figure was 10% too high" {
+  job = Job { ..gears, case_depth: each(0.3, 0.8, 1.5), surface: each(0.65, 0.8, 1.0) }
+  schedule = recommend(job).profile.schedule
+  actual = Job { ..job, diffusion: job.diffusion / 1.1, margin: 0 }
+  expect model.meets_depth(actual, schedule) and model.meets_surface(actual, schedule)
+}
