@@ -13,3 +13,14 @@
 5. If I get no times, I'm told which target is the obstacle, and it really is.
 6. I get no schedule if any carbon that was worked out is below the lowest level in the steel or furnace, or above the highest.
 7. I get no schedule if erfc returned anything impossible.
+
+## Other rules
+- Of schedules that are equally short, the one with the longest boost is recommended.
+- The margin is part of the depth target. A job that fits only without it is refused, and the depth that it would reach is shown.
+- If boosting alone is deep enough but there's no time to diffuse, the obstacle is the surface carbon. If each target is out of reach by itself, both are named.
+- A carbon level is from 0 to 2.11%, the most that austenite dissolves, in steps of 0.001. So 80 typed for 0.80 is refused.
+- The steel's carbon has to be below the case carbon, and that has to be below the surface carbon.
+- The case depth is given in steps of 0.001 mm, the margin is a whole number from 0 to 100, and the longest run is at least a minute. Its odd seconds go unused.
+- Carbon is worked out to a millionth of a percent, and the targets are judged on that. A case depth that's shown is rounded down.
+- The table runs to twice the case depth, in at most 25 round steps.
+- An obstacle is an answer, so it goes to standard output. Errors go to standard error.
