@@ -11,7 +11,7 @@ import ./report
 import ./search { Blocked, Contradiction }
 
 // std/cli exits with 2 for a mistake on the command line.
-const exit_planned: u8 = 0
+const exit_answered: u8 = 0
 const exit_blocked: u8 = 1
 const exit_untrusted: u8 = 3
 const exit_output_lost: u8 = 4
@@ -29,7 +29,11 @@ fn distrust(reason: LogLine) -> u8 {
 }
 
 fn main() -> u8 {
-  job = cli.read<Job>("carburize") catch e { return cli.report(e) }
+  job = cli.read<Job>("carburize", prints_help: false) catch e {
+    if e.reason is not :help { return cli.report(e) }
+    return print(e.help.map(line => "{line}\n").join(""), exit_answered)
+  }
+
   recommended = plan.recommend(job) catch failure {
     return match failure {
       Blocked(e) => print(report.refusal(job, e.obstacles), exit_blocked)
@@ -41,5 +45,5 @@ fn main() -> u8 {
     }
   }
 
-  print(report.recommendation(recommended), exit_planned)
+  print(report.recommendation(recommended), exit_answered)
 }

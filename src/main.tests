@@ -2,6 +2,7 @@ import system { FakeEnv, FakeLog, FakeStdout }
 import ./erfc { Libm }
 import ./model
 import ./search
+import ./steel
 
 with Env = FakeEnv.new(), Log = FakeLog.new(), Stdout, Console = FakeStdout.new()
 
@@ -69,6 +70,20 @@ test "a job that makes no sense is refused, and the option is named" {
 
   Env.arguments = gears_with("{option} {value}")
   expect main() == 2 and Stdout.out == "" and Log.lines is [line] and line.contains(option)
+}
+
+test "the help lists just the grades that --steel takes" {
+  Env.arguments = ["--help"]
+  expect main() == 0 and Log.lines.is_empty()
+  expect Stdout.out.starts_with("usage: carburize [options]\n")
+  expect Stdout.out.contains("in percent, or {steel.grade_labels().join(", ")} (required)\n")
+}
+
+test "output that's lost gives exit code 4, whatever it was" {
+  Env.arguments = gears_with(each("", "--max-time 1h", "--help"))
+  Stdout.write_unbuffered.answer_next(each(:failed(:full), :torn(20), :timed_out))
+  expect main() == 4
+  expect Log.lines is [line] and line.starts_with("carburize: the output is incomplete")
 }
 
 test "an impossible erfc gives no schedule" {

@@ -1,3 +1,5 @@
+pub fn grade_labels() -> List<Text> { Grade.all.map(grade => Text(grade.label)) }
+
 test "a grade stands for its nominal carbon, in capitals or not" {
   expect Steel.read("9310") == Steel { carbon: 0.1 }
   expect Steel.read(each("16MnCr5", "16mncr5")) == Steel { carbon: 0.16 }

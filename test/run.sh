@@ -2,34 +2,45 @@
 # Runs the built program, $PROGRAM, with the real C library. It runs in an empty folder.
 set -eu
 
-# Plans the gears with some options changed, saves what's printed in out, and checks the exit code.
+# Plans the gears with some options changed, saves what's printed in $output, and checks the exit
+# code.
+output=out
 expect_exit() {
   expected_code=$1
   shift
   code=0
   "$PROGRAM" --steel 0.2 --case-depth 0.8 --surface 0.8 --min-potential 0.6 --max-potential 1.1 \
-    --max-time 12h --diffusion 2.5e-5 "$@" > out 2>&1 || code=$?
+    --max-time 12h --diffusion 2.5e-5 "$@" > "$output" 2> errors || code=$?
   if [ "$code" != "$expected_code" ]; then
-    echo "$*: expected exit code $expected_code, but got $code: $(cat out)"
+    echo "$*: expected exit code $expected_code, but got $code: $(cat out errors)"
     exit 1
   fi
 }
 
 expect_text() {
-  grep -qF -- "$1" out || { echo "expected '$1', but got: $(cat out)"; exit 1; }
+  grep -qF -- "$2" "$1" || { echo "expected '$2' in $1, but got: $(cat "$1")"; exit 1; }
 }
 
 expect_exit 0
 diff "$(dirname "$0")/gears.out" out
+diff /dev/null errors
 
 expect_exit 1 --max-time 1h
-expect_text 'The obstacle is the case depth'
+expect_text out 'The obstacle is the case depth'
 
 expect_exit 2 --surface 80
-expect_text 'from 0 to 2.11'
+expect_text errors 'from 0 to 2.11'
 
 expect_exit 0 --help
-expect_text usage
+expect_text out usage
+
+# A full disk loses a schedule, an obstacle and the help.
+output=/dev/full
+expect_exit 4
+expect_exit 4 --max-time 1h
+expect_exit 4 --help
+expect_text errors 'the output is incomplete'
+output=out
 
 # The extremes: a run of thousands of years, and the largest and smallest diffusion figures.
 expect_exit 0 --max-time 300000000h --case-depth 5000
