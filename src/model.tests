@@ -1,5 +1,6 @@
 // Jobs for the tests, and a slow planner to compare with. It's written from the rules in NOTES.md.
 // It tries every schedule, looks for the peak by sampling, and uses Stet's erfc and not C's.
+import random
 import ./job { Job, Millimeters }
 import ./profile { Percent, Schedule }
 import ./steel { Steel }
@@ -25,6 +26,7 @@ pub data SmallJob {
   microns: Int where 1 <= it <= 250,
   minutes: Int where 1 <= it <= 40,
   margin: Int where 0 <= it <= 20,
+  diffusion_millionths: Int where 5 <= it <= 100,
 }
 
 fn points(count: Int) -> Percent { Percent.units(count * 10_000) }
@@ -39,10 +41,52 @@ pub fn SmallJob.job(self) -> Job {
     min_potential: points(@min_potential),
     max_potential: points(@min_potential + @potential_range),
     max_time: @minutes * 1m,
-    diffusion: 2.5e-5,
+    diffusion: F64(@diffusion_millionths) * 1e-6,
     margin: @margin,
   }
 }
+
+fn level_between(edit rng: random.Rng, low: Percent, high: Percent) -> Percent {
+  Percent.units(rng.between(low.units / 1000, high.units / 1000) * 1000)
+}
+
+// A job of a real shop's size, which allows 2 to 30 hours. It's drawn from a seed, since generated
+// numbers lean toward small ones and the ends of their ranges.
+fn shop_job(seed: u64) -> Job {
+  var rng = random.new(seed)
+  steel = level_between(edit rng, 0.08, 0.28)
+  case_carbon = level_between(edit rng, 0.3, 0.55)
+  surface = level_between(edit rng, 0.6, 1.0)
+  headroom: Percent = if rng.chance(0.25) { 0.05 } else { 0.7 }
+  max_potential = level_between(edit rng, surface - 0.04, surface + headroom)
+  job = Job {
+    ..gears,
+    steel: Steel { carbon: steel },
+    case_carbon,
+    surface,
+    tolerance: level_between(edit rng, 0, 0.1),
+    min_potential: level_between(edit rng, 0.2, min(max_potential, 1.0)),
+    max_potential,
+    max_time: rng.between(2 * 3600, 30 * 3600) * 1s,
+    diffusion: 5e-6 + 95e-6 * rng.float(),
+    margin: rng.between(0, 20),
+  }
+
+  share = 0.5 + 0.6 * rng.float()
+  most = case_depth(job, Schedule { boost: longest(job), diffuse: 0 })
+  millimeters = share * most / (1.0 + F64(job.margin) / 100.0)
+  Job { ..job, case_depth: Millimeters.from_float(millimeters, :half_up) else panic("it's small") }
+}
+
+// A shop's job, and if it can be done, the same with a second less than it needs. Drawn jobs are
+// otherwise hardly ever short of just the time to diffuse.
+pub fn shop_jobs(seed: u64) -> List<Job> {
+  job = shop_job(seed)
+  schedule = shortest_by_total(job) else return [job]
+  [job, Job { ..job, max_time: (schedule.boost + schedule.diffuse) * 1m - 1s }]
+}
+
+pub fn longest(job: Job) -> Int { job.max_time.seconds() / 60 }
 
 // The program works to a millionth of a percent.
 const rounding = 5e-7
@@ -75,9 +119,22 @@ fn richest(job: Job, schedule: Schedule) -> F64 {
   carbon(job, schedule, best)
 }
 
-pub fn meets_depth(job: Job, schedule: Schedule) -> Bool {
-  depth = F64(job.case_depth) * F64(100 + job.margin) / 100.0
+// Walks down from the surface for as long as there's case, in ever smaller steps.
+pub fn case_depth(job: Job, schedule: Schedule) -> F64 {
+  var depth = 0.0
+  for step in [1e-1, 1e-2, 1e-3, 1e-4, 1e-5, 1e-6, 1e-7, 1e-8, 1e-9] {
+    while is_case(job, schedule, depth + step) { depth += step }
+  }
+
+  depth
+}
+
+pub fn is_case(job: Job, schedule: Schedule, depth: F64) -> Bool {
   carbon(job, schedule, depth) >= F64(job.case_carbon) - rounding
+}
+
+pub fn meets_depth(job: Job, schedule: Schedule) -> Bool {
+  is_case(job, schedule, F64(job.case_depth) * F64(100 + job.margin) / 100.0)
 }
 
 pub fn meets_surface(job: Job, schedule: Schedule) -> Bool {
@@ -89,13 +146,45 @@ pub fn meets_surface(job: Job, schedule: Schedule) -> Bool {
 // Shortest first, and of those that are equally short, longest boost first.
 pub fn every_schedule(job: Job) -> List<Schedule> {
   var schedules = List<Schedule>()
-  for total in 1..=job.max_time.seconds() / 60 {
-    for diffuse in 0..=total { schedules.push(Schedule { boost: total - diffuse, diffuse }) }
-  }
-
+  for total in 1..=longest(job) { schedules.extend(splits(total)) }
   schedules
+}
+
+// The schedules of `total` minutes, longest boost first.
+pub fn splits(total: Size) -> List<Schedule> {
+  List.filled_by(total + 1, diffuse => Schedule { boost: total - diffuse, diffuse })
 }
 
 pub fn shortest(job: Job) -> Schedule? {
   every_schedule(job).first_where(times => meets_depth(job, times) and meets_surface(job, times))
+}
+
+// The same answer for a long run, which has over a million schedules. It tries every total, but
+// only with the most diffuse that's deep enough, since turning boost into diffuse adds no carbon.
+pub fn shortest_by_total(job: Job) -> Schedule? {
+  all_minutes = List.filled_by(longest(job) + 1, minutes => minutes)
+  for total in 1..=longest(job) {
+    too_shallow = all_minutes[..total + 1].partition_point(diffuse => {
+      meets_depth(job, Schedule { boost: total - diffuse, diffuse })
+    })
+
+    if too_shallow == 0 { continue }
+    diffuse = too_shallow - 1
+    if meets_surface(job, Schedule { boost: total - diffuse, diffuse }) {
+      return splits(total).first_where(times => meets_surface(job, times))
+    }
+  }
+
+  none
+}
+
+test "trying every total finds what trying every schedule does" (small: SmallJob) {
+  expect shortest_by_total(small.job()) == shortest(small.job())
+}
+
+// Whether some schedule would meet the one target, if the other didn't matter.
+pub fn can_be_deep(job: Job) -> Bool { splits(longest(job)).any(times => meets_depth(job, times)) }
+
+pub fn can_meet_surface(job: Job) -> Bool {
+  meets_surface(job, Schedule { boost: 0, diffuse: longest(job) })
 }

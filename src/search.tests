@@ -85,3 +85,40 @@ test "a target is blamed only if trying every schedule bears that out" (small: S
   expect obstacles.any(obstacle => obstacle is :no_time_to_diffuse(_))
     == (can_be_deep and can_meet_surface and model.shortest(job) is none)
 }
+
+type Outcome = boost_only | both_stages | too_shallow | wrong_furnace | no_time_to_diffuse
+
+// Checks the schedule, or else the blame, against the model.
+fn compare_with_model(job: Job) -> Outcome {
+  if model.shortest_by_total(job) is some(schedule) {
+    expect shortest(job) == schedule
+    return if schedule.diffuse == 0 { :boost_only } else { :both_stages }
+  }
+
+  obstacles = obstacles_to(job)
+  can_be_deep = model.can_be_deep(job)
+  can_meet_surface = model.can_meet_surface(job)
+  is_furnace_lean = job.max_potential < job.surface
+  expect obstacles.any(obstacle => obstacle is :too_shallow(_)) == not can_be_deep
+  expect obstacles.has(:furnace_too_lean) == (not can_meet_surface and is_furnace_lean)
+  expect obstacles.has(:furnace_too_rich) == (not can_meet_surface and not is_furnace_lean)
+  expect obstacles.any(obstacle => obstacle is :no_time_to_diffuse(_))
+    == (can_be_deep and can_meet_surface)
+
+  if not can_be_deep { return :too_shallow }
+  if can_meet_surface { :no_time_to_diffuse } else { :wrong_furnace }
+}
+
+test "any shop's job gets the model's schedule, or its blame" (seed: u64) {
+  for job in model.shop_jobs(seed) { _ = compare_with_model(job) }
+}
+
+test "so do these, which have each outcome at least ten times" {
+  set_time_limit(120s)
+  var outcomes = List<Outcome>()
+  for seed in 0..150 {
+    for job in model.shop_jobs(u64(seed)) { outcomes.push(compare_with_model(job)) }
+  }
+
+  for outcome in Outcome.all { expect outcomes.count(other => other == outcome) >= 10 }
+}
