@@ -24,6 +24,14 @@ test "a stage that isn't needed is shown as none" {
   expect main() == 0 and Stdout.out.contains("  Diffuse  none\n")
 }
 
+test "a case that only just reaches the wanted depth isn't shown as less" {
+  Env.arguments = gears_with(
+    "--case-depth 1.001 --margin 0 --max-potential 0.8 --diffusion 2.4782857609573083e-5"
+  )
+
+  expect main() == 0 and Stdout.out.contains("  Case depth      1.001 mm (wanted: 1.001 mm")
+}
+
 test "each obstacle is named and explained" {
   depth = "\nThe obstacle is the case depth (0.800 mm to 0.40% carbon, plus a 5% margin).\n"
   surface = "\nThe obstacle is the surface carbon (0.80%, give or take 0.05%).\n"

@@ -110,8 +110,13 @@ fn wanted_surface(job: Job) -> Text { "{level(job.surface)}, give or take {level
 
 fn clock(minutes: Int) -> Text { "{minutes / 60} h {(minutes % 60).zero_pad(2)} min" }
 
-// Rounds down, so that a case never looks deeper than it is.
-fn reached(depth: F64) -> Text { "{((depth * 1000.0).floor() / 1000.0).to_fixed(3)} mm" }
+// Rounds down, so that a case never looks deeper than it is. `floor` would take 1.001 to 1.000,
+// since a thousand times that float is just under 1001.
+fn reached(depth: F64) -> Text {
+  nearest = (depth * 1000.0).round()
+  microns = if nearest / 1000.0 <= depth { nearest } else { nearest - 1.0 }
+  "{(microns / 1000.0).to_fixed(3)} mm"
+}
 
 fn carbon(reading: Reading) -> Text { F64(reading.carbon).to_fixed(3) }
 

@@ -1,3 +1,5 @@
+import ./job { Millimeters }
+
 test "a level keeps every digit that was given" {
   expect [level(0), level(0.8), level(1), level(0.185), level(0.000001)]
     == ["0.00%", "0.80%", "1.00%", "0.185%", "0.000001%"]
@@ -8,3 +10,11 @@ test "times are in hours and minutes" {
 }
 
 expect reached(0.7999) == "0.799 mm"
+
+test "a depth is rounded down, but one that's a whole number of microns is kept" {
+  for microns in 1..=20_000 {
+    exact = Millimeters.units(microns)
+    expect reached(F64(exact)) == "{exact} mm"
+    expect reached(F64(exact).nextafter(0.0)) == "{exact - 0.001} mm"
+  }
+}
