@@ -1,8 +1,9 @@
 import system { FakeEnv, FakeLog, FakeStdout }
 import ./erfc { Libm }
-import ./model
+import ./model { SmallJob }
+import ./printout
 import ./search
-import ./steel
+import ./steel { Steel }
 
 with Env = FakeEnv.new(), Log = FakeLog.new(), Stdout, Console = FakeStdout.new()
 
@@ -55,6 +56,57 @@ test "each obstacle is named and explained" {
 
   Env.arguments = gears_with(changes)
   expect main() == 1 and Stdout.out == "No schedule meets both targets.\n{expected}"
+}
+
+fn command_line(job: Job) -> List<Text> {
+  line = "--steel {job.steel} --case-depth {job.case_depth} --case-carbon {job.case_carbon}"
+    + " --surface {job.surface} --tolerance {job.tolerance} --margin {job.margin}"
+    + " --min-potential {job.min_potential} --max-potential {job.max_potential}"
+    + " --max-time {job.max_time.seconds()}s --diffusion {job.diffusion}"
+  line.words().map(word => Text(word))
+}
+
+// Runs the job from its command line, and checks all that's printed against the model.
+fn check_printout(job: Job) {
+  var stdout = FakeStdout.new(), env = FakeEnv.new()
+  env.arguments = command_line(job)
+  exit_code = with Env = take env, Stdout, Console = edit stdout { main() }
+  text = stdout.out.utf8() else panic("the output is text")
+  if model.shortest_by_total(job) is some(schedule) {
+    expect exit_code == 0
+    printout.check_recommendation(text, job, schedule)
+  } else {
+    expect exit_code == 1
+    printout.check_refusal(text, job)
+  }
+}
+
+test "every figure that's printed for a small job is right" (small: SmallJob) {
+  check_printout(small.job())
+}
+
+test "so is every figure for a shop's job" (seed: u64) {
+  for job in model.shop_jobs(seed) { check_printout(job) }
+}
+
+test "and for jobs that differ from the gears in what's printed" {
+  job = each(
+    Job { ..model.gears, min_potential: 0.85 },  // It can't diffuse at the wanted surface.
+    Job { ..model.gears, max_potential: 0.75 },  // Nor can it boost up to that.
+    Job { ..model.gears, case_depth: 0.01 },     // It needs no boost.
+    Job { ..model.gears, max_time: 1h },
+    Job { ..model.gears, max_time: 1h, min_potential: 0.9 },
+    Job { ..model.gears, min_potential: 0.1, max_potential: 0.3 },
+  )
+
+  check_printout(Job { ..job, steel: Steel { carbon: 0.165 }, case_carbon: each(0.35, 0.5) })
+}
+
+test "and when there's no time to diffuse" {
+  job = Job { ..model.gears, case_carbon: each(0.35, 0.45), surface: 0.5, min_potential: 0.4 }
+  hurried = Job { ..job, max_time: (search.shortest(job).total() - 1) * 1m }
+  expect model.can_be_deep(hurried) and model.can_meet_surface(hurried)
+  check_printout(hurried)
 }
 
 test "a job that makes no sense is refused, and the option is named" {

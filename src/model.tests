@@ -95,10 +95,13 @@ const rounding = 5e-7
 pub fn carbon(job: Job, schedule: Schedule, depth: F64) -> F64 {
   furnace = arrived(job, schedule.boost + schedule.diffuse, depth)
   late = arrived(job, schedule.diffuse, depth)
-  diffuse = F64(job.surface).clamp(F64(job.min_potential), F64(job.max_potential))
   F64(job.steel.carbon) * (1.0 - furnace)
     + F64(job.max_potential) * (furnace - late)
-    + diffuse * late
+    + diffuse_potential(job) * late
+}
+
+pub fn diffuse_potential(job: Job) -> F64 {
+  F64(job.surface).clamp(F64(job.min_potential), F64(job.max_potential))
 }
 
 fn arrived(job: Job, minutes: Int, depth: F64) -> F64 {
@@ -107,7 +110,7 @@ fn arrived(job: Job, minutes: Int, depth: F64) -> F64 {
 }
 
 // Samples the profile, and then samples more finely around the best point.
-fn richest(job: Job, schedule: Schedule) -> F64 {
+pub fn richest_depth(job: Job, schedule: Schedule) -> F64 {
   var best = 0.0
   var step = (job.diffusion * F64(schedule.boost + schedule.diffuse) * 60.0).sqrt() / 8.0
   for _ in 0..6 {
@@ -116,7 +119,11 @@ fn richest(job: Job, schedule: Schedule) -> F64 {
     step /= 8.0
   }
 
-  carbon(job, schedule, best)
+  best
+}
+
+pub fn richest(job: Job, schedule: Schedule) -> F64 {
+  carbon(job, schedule, richest_depth(job, schedule))
 }
 
 // Walks down from the surface for as long as there's case, in ever smaller steps.
@@ -133,8 +140,10 @@ pub fn is_case(job: Job, schedule: Schedule, depth: F64) -> Bool {
   carbon(job, schedule, depth) >= F64(job.case_carbon) - rounding
 }
 
+pub fn aimed_depth(job: Job) -> F64 { F64(job.case_depth) * F64(100 + job.margin) / 100.0 }
+
 pub fn meets_depth(job: Job, schedule: Schedule) -> Bool {
-  is_case(job, schedule, F64(job.case_depth) * F64(100 + job.margin) / 100.0)
+  is_case(job, schedule, aimed_depth(job))
 }
 
 pub fn meets_surface(job: Job, schedule: Schedule) -> Bool {

@@ -1,0 +1,161 @@
+// Reads a printout as the heat treater would, and checks each figure on it against her job and the
+// model. It uses none of the program's arithmetic or wording.
+import ./job { Job }
+import ./model
+import ./profile { Schedule }
+
+type Printout { lines: List<Text>, at: Size = 0 }
+
+fn Printout.of(text: Str) -> Printout { Printout { lines: text.lines().map(line => Text(line)) } }
+
+fn Printout.next(edit self) -> Text {
+  @at += 1
+  @lines[@at - 1]
+}
+
+// The numbers in the next line, which has to be `pattern` with a number in place of each `_`.
+fn Printout.figures(edit self, pattern: Str) -> List<F64> {
+  line = @next()
+  var rest = line[..], numbers = List<F64>()
+  for i, words in pattern.split('_').list() {
+    if i > 0 {
+      end = rest.bytes.find_where(byte => not byte.is_digit() and byte != '.') else rest.size
+      numbers.push(rest[..end].to_float() else panic("`{line}` isn't `{pattern}`"))
+      rest = rest[end..]
+    }
+
+    rest = rest.strip_prefix(words) else panic("`{line}` isn't `{pattern}`")
+  }
+
+  expect rest == ""
+  numbers
+}
+
+const wanted_depth = "_ mm to _% carbon, plus a _% margin"
+const wanted_surface = "_%, give or take _%"
+
+fn depth_figures(job: Job) -> List<F64> {
+  [F64(job.case_depth), F64(job.case_carbon), F64(job.margin)]
+}
+
+fn surface_figures(job: Job) -> List<F64> { [F64(job.surface), F64(job.tolerance)] }
+fn clock_figures(minutes: Int) -> List<F64> { [F64(minutes / 60), F64(minutes % 60)] }
+
+// Figures have three places, and carbon is first rounded to six.
+fn is_rounded(shown: F64, exact: F64) -> Bool { (shown - exact).abs() <= 0.0005 + 1e-6 }
+
+fn is_case_depth(job: Job, schedule: Schedule, shown: F64) -> Bool {
+  shown - 1e-8 <= model.case_depth(job, schedule) < shown + 0.001
+}
+
+// Expects the printout to recommend `schedule`, and to tell the truth about it.
+pub fn check_recommendation(text: Str, job: Job, schedule: Schedule) {
+  var printout = Printout.of(text)
+  printout.check_times(job, schedule)
+  printout.check_results(job, schedule)
+  printout.check_table(job, schedule)
+  expect printout.next() == "Simplifying assumptions"
+  expect text.ends_with("\nConfirm a new schedule with a test piece.\n")
+}
+
+fn Printout.check_times(edit self, job: Job, schedule: Schedule) {
+  expect @figures("Recommended schedule for steel with _% carbon") == [F64(job.steel.carbon)]
+  @check_stage("Boost  ", schedule.boost, F64(job.max_potential))
+  @check_stage("Diffuse", schedule.diffuse, model.diffuse_potential(job))
+  expect @figures("  Total    _ h _ min") == clock_figures(schedule.boost + schedule.diffuse)
+  expect @next() == ""
+}
+
+fn Printout.check_stage(edit self, name: Str, minutes: Int, potential: F64) {
+  if minutes == 0 {
+    expect @next() == "  {name}  none"
+  } else {
+    expect @figures("  {name}  _ h _ min at a carbon potential of _%")
+      == clock_figures(minutes) + [potential]
+  }
+}
+
+fn Printout.check_results(edit self, job: Job, schedule: Schedule) {
+  expect @next() == "Predicted result"
+
+  depth = @figures("  Case depth      _ mm (wanted: {wanted_depth})")
+  expect is_case_depth(job, schedule, depth[0]) and depth[0] >= F64(job.case_depth)
+  expect depth[1..] == depth_figures(job)
+
+  surface = @figures("  Surface carbon  _% (wanted: {wanted_surface})")
+  expect is_rounded(surface[0], model.carbon(job, schedule, 0.0))
+  expect surface[1..] == surface_figures(job)
+
+  peak = @figures("  Richest point   _%, at a depth of _ mm")
+  expect is_rounded(peak[0], model.richest(job, schedule))
+  expect is_rounded(peak[1], model.richest_depth(job, schedule))
+  expect @next() == ""
+}
+
+fn Printout.check_table(edit self, job: Job, schedule: Schedule) {
+  expect @next() == "Depth (mm)  Carbon (%)  # is case, and - is below it"
+
+  var microns = List<Int>()
+  loop {
+    cells = @next().words().map(word => Text(word))
+    if cells.is_empty() { break }
+
+    depth = cells[0].to_float() else panic("a row begins with its depth")
+    carbon = model.carbon(job, schedule, depth)
+    expect cells[1].to_float() is some(shown) and is_rounded(shown, carbon)
+
+    // There's a mark for each 0.02%, so a steel with hardly any carbon has no bar.
+    bar = cells[2..].join("")
+    expect bar == (if model.is_case(job, schedule, depth) { "#" } else { "-" }).repeat(bar.size)
+    expect (F64(bar.size) - carbon / 0.02).abs() <= 0.5 + 1e-4
+    microns.push((depth * 1000.0).round().to_int() else panic("it's small"))
+  }
+
+  // The rows go from the surface to twice the case depth, in at most 25 round steps.
+  expect 2 <= microns.size <= 26
+  step = microns[1]
+  expect "{step}".trim_chars("0") is "1" | "2" | "5"
+  expect microns == List.filled_by(microns.size, i => i * step)
+  expect F64(microns.size - 1) == (2000.0 * model.case_depth(job, schedule) / F64(step)).ceil()
+}
+
+// Expects the printout to name the targets that the model can't meet, and to explain them truly.
+pub fn check_refusal(text: Str, job: Job) {
+  var printout = Printout.of(text)
+  expect printout.next() == "No schedule meets both targets."
+
+  can_be_deep = model.can_be_deep(job)
+  if not can_be_deep { printout.check_depth_obstacle(job) }
+  if can_be_deep or not model.can_meet_surface(job) { printout.check_surface_obstacle(job) }
+  expect printout.at == printout.lines.size
+}
+
+fn Printout.check_depth_obstacle(edit self, job: Job) {
+  expect @next() == ""
+  expect @figures("The obstacle is the case depth ({wanted_depth}).") == depth_figures(job)
+
+  longest = model.longest(job)
+  boost = @figures("Boosting at _% for all of the _ h _ min reaches only _ mm.")
+  expect boost[0] == F64(job.max_potential) and boost[1..3] == clock_figures(longest)
+  expect is_case_depth(job, Schedule { boost: longest, diffuse: 0 }, boost[3])
+  expect boost[3] < model.aimed_depth(job)
+}
+
+fn Printout.check_surface_obstacle(edit self, job: Job) {
+  expect @next() == ""
+  expect @figures("The obstacle is the surface carbon ({wanted_surface}).") == surface_figures(job)
+
+  longest = model.longest(job)
+  if model.splits(longest).first_where(times => model.meets_surface(job, times)) is some(lean) {
+    expect @figures("Every run that's deep enough leaves more than _% at or under the surface.")
+      == [F64(job.surface + job.tolerance)]
+
+    run = @figures("With enough diffusing to lower that, _ h _ min reaches only _ mm.")
+    expect run[..2] == clock_figures(longest)
+    expect is_case_depth(job, lean, run[2]) and run[2] < model.aimed_depth(job)
+  } else if job.max_potential < job.surface {
+    expect @figures("The furnace can't go above _%.") == [F64(job.max_potential)]
+  } else {
+    expect @figures("The furnace can't go below _%.") == [F64(job.min_potential)]
+  }
+}
