@@ -43,8 +43,19 @@ pub fn Job.leanest_surface(self) -> Percent { @surface - @tolerance }
 pub fn Job.richest_surface(self) -> Percent { @surface + @tolerance }
 pub fn Job.max_minutes(self) -> Size { @max_time / 1m }
 
-// The case depth with the safety margin added, in mm.
-pub fn Job.aimed_depth(self) -> F64 { F64(@case_depth) * (1.0 + F64(@margin) / 100.0) }
+// The case depth in mm. It goes by the microns, since proofs know nothing of F64(a Decimal).
+pub fn Job.wanted_depth(self) -> F64 { F64(@case_depth.units) / 1000.0 }
+
+// That depth with the safety margin added.
+pub fn Job.aimed_depth(self) -> F64 {
+  claim result >= @wanted_depth() > 0.0
+
+  // It's deeper by the margin, to within rounding.
+  claim (100.0 * result - (100.0 + F64(@margin)) * @wanted_depth()).abs() <= 1e-12 * result
+
+  wanted = @wanted_depth()
+  wanted + wanted * (F64(@margin) / 100.0)
+}
 
 // The boost is as rich as the furnace allows. The diffuse is at the wanted surface carbon, or as
 // near to it as the furnace can hold.

@@ -16,8 +16,9 @@ pub type Plan {
   pub readonly rows: List<Reading>,
 }
   // **The case is deep enough,** and no row has a soft spot inside it.
-  claim @wanted.depth == F64(@job.case_depth) and @wanted.carbon >= @job.case_carbon
+  claim @wanted.depth == F64(@job.case_depth.units) / 1000.0 and @wanted.carbon >= @job.case_carbon
   claim @aimed.depth == @job.aimed_depth() and @aimed.carbon >= @job.case_carbon
+  claim @wanted.depth <= @aimed.depth <= @case_depth
   claim every row in @rows {
     if row.depth <= @wanted.depth { row.carbon >= @job.case_carbon }
   }
@@ -53,6 +54,11 @@ fn Plan.checked(job: Job, schedule: Schedule) -> Plan {
     identical(result.job, job) and result.profile.schedule == schedule
   }
 
+  claim if succeeds { Profile.read never failed }
+  claim if succeeds {
+    every Libm.erfc(z) returned answer { erfc.is_possible(z, answer) }
+  }
+
   // What's checked was read from the profile that's recommended.
   claim before Profile.read(used, _) {
     used.conditions == job.conditions() and used.schedule == schedule
@@ -65,8 +71,12 @@ fn Plan.checked(job: Job, schedule: Schedule) -> Plan {
       and Profile.peak returned result.peak
   }
 
+  // The case depth is where this job's case ends.
+  claim before Profile.case_depth_from(_, _, level) { level == job.case_carbon }
+  claim if succeeds { Profile.case_depth_from returned result.case_depth }
+
   profile = Profile { conditions: job.conditions(), schedule }
-  wanted = profile.read(F64(job.case_depth))
+  wanted = profile.read(job.wanted_depth())
   aimed = profile.read(job.aimed_depth())
   if min(wanted.carbon, aimed.carbon) < job.case_carbon { fail Contradiction {} }
 
@@ -76,7 +86,7 @@ fn Plan.checked(job: Job, schedule: Schedule) -> Plan {
   if max(surface.carbon, peak.carbon) > job.richest_surface() { fail Contradiction {} }
   if schedule.total() > job.max_minutes() { fail Contradiction {} }
 
-  case_depth = profile.case_depth(job.case_carbon)
+  case_depth = profile.case_depth_from(aimed, job.case_carbon)
   rows = table_depths(case_depth).map(depth => profile.read(depth))
   if rows.any(row => row.carbon > job.richest_surface()) { fail Contradiction {} }
   if rows.any(row => row.depth <= wanted.depth and row.carbon < job.case_carbon) {

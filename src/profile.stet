@@ -97,10 +97,31 @@ pub fn Profile.peak(self) -> Reading {
 pub fn Profile.case_depth(self, level: Carbon) -> F64 {
   require @conditions.steel < level
 
-  if @read(0.0).carbon < level { return 0.0 }
+  claim if succeeds {
+    any Profile.read(used, _) returned reading {
+      used == self and reading.depth == result and (reading.carbon >= level or result == 0.0)
+    }
+  }
+
+  surface = @read(0.0)
+  if surface.carbon < level { 0.0 } else { @case_depth_from(surface, level) }
+}
+
+// The same, given a reading that's inside the case. Rounding blurs the very end of a case, so only
+// a search that starts there is sure to end at least as deep.
+pub fn Profile.case_depth_from(self, start: Reading, level: Carbon) -> F64 {
+  require @conditions.steel < level <= start.carbon, start.depth >= 0.0
+
+  claim if succeeds { result >= start.depth }
+  claim if succeeds {
+    result == start.depth
+      or any Profile.read(used, _) returned reading {
+        used == self and reading.depth == result and reading.carbon >= level
+      }
+  }
 
   // erfc(6) is about 2e-17, so the steel is untouched at six times the spread.
-  var inside = 0.0, outside = 6.0 * @conditions.spread(@schedule.total())
+  var inside = start.depth, outside = 6.0 * @conditions.spread(@schedule.total())
   loop {
     middle = (inside + outside) / 2.0
     if not (inside < middle < outside) { return inside }

@@ -79,6 +79,21 @@ pub fn shortest(job: Job) -> Schedule {
     every Libm.erfc(z) returned answer { erfc.is_possible(z, answer) }
   }
 
+  // A depth that's shown is where this job's case would end, after the longest run allowed.
+  claim before Profile.case_depth(used, level) {
+    level == job.case_carbon
+      and used.conditions == job.conditions()
+      and used.schedule.total() == job.max_minutes()
+  }
+
+  claim if fails Blocked { obstacles } {
+    every obstacle in obstacles {
+      if obstacle is :too_shallow(depth) | :no_time_to_diffuse(depth) {
+        Profile.case_depth returned depth
+      }
+    }
+  }
+
   longest = job.max_minutes()
   all_boost = profile_of(job, longest, 0)
 
