@@ -28,6 +28,11 @@ pub type Plan {
   claim @peak.carbon - @job.surface <= @job.tolerance
   claim every row in @rows { row.carbon - @job.surface <= @job.tolerance }
 
+  // **The table runs from the surface to twice the case depth.**
+  claim @rows.size >= 2
+    and @rows[0].depth == 0.0
+    and @rows[@rows.size - 1].depth >= 2.0 * @case_depth
+
   // **It fits the furnace,** and is worked out for this steel and this diffusion figure.
   claim (@profile.schedule.boost + @profile.schedule.diffuse) * 60_000_000 <= @job.max_time.micros()
   claim @job.min_potential <= @profile.conditions.boost <= @job.max_potential
@@ -69,6 +74,7 @@ fn Plan.checked(job: Job, schedule: Schedule) -> Plan {
       and Profile.read returned result.wanted
       and Profile.read returned result.aimed
       and Profile.peak returned result.peak
+      and every row in result.rows { Profile.read returned row }
   }
 
   // The case depth is where this job's case ends.
@@ -87,7 +93,7 @@ fn Plan.checked(job: Job, schedule: Schedule) -> Plan {
   if schedule.total() > job.max_minutes() { fail Contradiction {} }
 
   case_depth = profile.case_depth_from(aimed, job.case_carbon)
-  rows = table_depths(case_depth).map(depth => profile.read(depth))
+  rows = table_rows(profile, case_depth)
   if rows.any(row => row.carbon > job.richest_surface()) { fail Contradiction {} }
   if rows.any(row => row.depth <= wanted.depth and row.carbon < job.case_carbon) {
     fail Contradiction {}
@@ -96,16 +102,48 @@ fn Plan.checked(job: Job, schedule: Schedule) -> Plan {
   Plan { job, profile, surface, peak, wanted, aimed, case_depth, rows }
 }
 
+fn table_rows(profile: Profile, case_depth: F64) -> List<Reading> {
+  claim if succeeds {
+    result.size >= 2
+      and result[0].depth == 0.0
+      and result[result.size - 1].depth >= 2.0 * case_depth
+  }
+
+  claim if succeeds {
+    every row in result { Profile.read returned row }
+  }
+
+  claim if succeeds { Profile.read never failed }
+  claim if succeeds {
+    every Libm.erfc(z) returned answer { erfc.is_possible(z, answer) }
+  }
+
+  depths = table_depths(case_depth)
+  var rows = List<Reading>()
+  for at, depth in depths {
+    invariant rows.size == at and every i in 0..at { rows[i].depth == depths[i] }
+    invariant every row in rows { Profile.read returned row }
+
+    rows.push(profile.read(depth))
+  }
+
+  rows
+}
+
 const max_table_steps = 25
 
 // Depths from the surface to twice the case depth, in round steps of at least 0.001 mm.
 fn table_depths(case_depth: F64) -> List<F64> {
-  end_microns = 2000.0 * case_depth
+  claim 2 <= result.size <= 26 and result[0] == 0.0 and result[result.size - 1] >= 2.0 * case_depth
+
   var decade = 1.0
   loop {
     for step in [decade, 2.0 * decade, 5.0 * decade] {
-      if (end_microns / step).ceil().to_int(0, max_table_steps) is some(steps) {
-        return List.filled_by(steps + 1, i => F64(i) * step / 1000.0)
+      var depths: List<F64> = [0.0]
+      for i in 1..=max_table_steps {
+        depth = F64(i) * step / 1000.0
+        depths.push(depth)
+        if depth >= 2.0 * case_depth { return depths }
       }
     }
 
