@@ -41,7 +41,12 @@ pub Job is cli.Cli {
 
 pub fn Job.leanest_surface(self) -> Percent { @surface - @tolerance }
 pub fn Job.richest_surface(self) -> Percent { @surface + @tolerance }
-pub fn Job.max_minutes(self) -> Size { @max_time / 1m }
+
+pub fn Job.max_minutes(self) -> Size {
+  claim result * 60_000_000 <= @max_time.micros() < (result + 1) * 60_000_000
+
+  @max_time / 1m
+}
 
 // The case depth in mm. It goes by the microns, since proofs know nothing of F64(a Decimal).
 pub fn Job.wanted_depth(self) -> F64 { F64(@case_depth.units) / 1000.0 }
@@ -61,7 +66,9 @@ pub fn Job.aimed_depth(self) -> F64 {
 // near to it as the furnace can hold.
 pub fn Job.conditions(self) -> Conditions {
   claim result.steel == @steel.carbon and result.diffusion == @diffusion
-  claim @min_potential <= result.diffuse <= result.boost <= @max_potential
+  claim @min_potential <= result.diffuse <= result.boost == @max_potential
+  claim if result.diffuse > @surface { result.diffuse == @min_potential }
+  claim if result.diffuse < @surface { result.diffuse == @max_potential }
 
   diffuse = min(max(@surface, @min_potential), @max_potential)
   Conditions { steel: @steel.carbon, boost: @max_potential, diffuse, diffusion: @diffusion }

@@ -44,6 +44,10 @@ pub type Plan {
 // be trusted.
 pub fn recommend(job: Job) -> Plan {
   claim if succeeds { identical(result.job, job) }
+  claim if succeeds {
+    times = result.profile.schedule
+    search.is_ruled_out_below(job, times.boost + times.diffuse, times.diffuse)
+  }
 
   // One bad figure is enough to offer nothing, even if it was for times that the search dropped.
   claim if succeeds { Profile.read never failed }

@@ -59,6 +59,29 @@ test "no depth is richer than the peak" {
   for step in 0..400 { expect profile.read(F64(step) * 0.002).carbon <= peak.carbon }
 }
 
+type Minutes = Int where 0 <= it <= 1800
+type Microns = Int where 0 <= it <= 5000
+
+fn carbon_after(conditions: Conditions, boost: Size, diffuse: Size, depth: F64) -> Carbon {
+  Profile { conditions, schedule: Schedule { boost, diffuse } }.read(depth).carbon
+}
+
+// The proof that no shorter schedule works rests on this.
+test "a longer boost adds carbon, and turning boost into diffuse takes it away" (
+  conditions: Conditions,
+  boost: Minutes,
+  diffuse: Minutes,
+  microns: Microns,
+) {
+  if conditions.boost <= conditions.steel { return }  // No schedule makes a case.
+
+  shop = Conditions { ..conditions, diffusion: each(5e-6, 1e-4) }
+  depth = F64(microns) / 1000.0
+  carbon = carbon_after(shop, boost + 1, diffuse, depth)
+  expect carbon_after(shop, boost + 2, diffuse, depth) >= carbon
+  expect carbon_after(shop, boost, diffuse + 1, depth) <= carbon
+}
+
 test "the case ends where carbon falls below the level" {
   profile = after(each(1, 600), each(0, 1, 600))
   depth = profile.case_depth(0.4)

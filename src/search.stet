@@ -28,6 +28,53 @@ fn is_lean_enough(job: Job, profile: Profile) -> Bool {
   profile.peak().carbon <= job.richest_surface()
 }
 
+// A longer boost adds carbon at every depth, and turning boost into diffuse takes some away. So one
+// reading rules out many schedules. The claims say that the search has such a reading for every
+// schedule that it passes over. That carbon moves this way is only tested.
+
+// A schedule that gives at least as much carbon as this one was read, and is too shallow.
+spec fn is_known_too_shallow(job: Job, total: Int, diffuse: Int) -> Bool {
+  any Profile.read(tried, _) returned reading {
+    tried.conditions == job.conditions()
+      and tried.schedule.boost + tried.schedule.diffuse >= total
+      and tried.schedule.diffuse <= diffuse
+      and reading.depth == job.aimed_depth()
+      and reading.carbon < job.case_carbon
+  }
+}
+
+// A schedule that gives at most as much carbon as this one was read, and is too rich somewhere.
+spec fn is_known_too_rich(job: Job, total: Int, diffuse: Int) -> Bool {
+  any Profile.read(tried, _) returned reading {
+    tried.conditions == job.conditions()
+      and tried.schedule.boost + tried.schedule.diffuse <= total
+      and tried.schedule.diffuse >= diffuse
+      and reading.carbon - job.surface > job.tolerance
+  }
+}
+
+// Some schedule that the furnace has time for was read, and is deep enough.
+spec fn is_known_deep_enough(job: Job) -> Bool {
+  any Profile.read(tried, _) returned reading {
+    tried.conditions == job.conditions()
+      and tried.schedule.boost + tried.schedule.diffuse <= job.max_minutes()
+      and reading.depth == job.aimed_depth()
+      and reading.carbon >= job.case_carbon
+  }
+}
+
+// Every schedule that the furnace has time for is ruled out, if it's shorter than `min_total` or
+// diffuses for less than `min_diffuse`.
+pub spec fn is_ruled_out_below(job: Job, min_total: Int, min_diffuse: Int) -> Bool {
+  every total in 0..=job.max_minutes() {
+    every diffuse in 0..=total {
+      if total < min_total or diffuse < min_diffuse {
+        is_known_too_shallow(job, total, diffuse) or is_known_too_rich(job, total, diffuse)
+      }
+    }
+  }
+}
+
 // The first number in low..=high that passes, given that all those after it pass too.
 fn first_passing<E>(low: Size, high: Size, passes: fn(Size) -> Bool fails E) -> Size? {
   require low <= high
@@ -44,17 +91,41 @@ fn first_passing<E>(low: Size, high: Size, passes: fn(Size) -> Bool fails E) -> 
   last
 }
 
+// The least total, of `at_least` minutes or more, that's deep enough with this much `diffuse`.
+fn least_total(job: Job, diffuse: Size, at_least: Size) -> Size? {
+  claim if succeeds {
+    match result {
+      some(total) => at_least <= total <= job.max_minutes()
+        and (total == at_least or is_known_too_shallow(job, total - 1, diffuse))
+      none => is_known_too_shallow(job, job.max_minutes(), diffuse)
+    }
+  }
+
+  first_passing(at_least, job.max_minutes(), minutes => {
+    is_deep_enough(job, profile_of(job, minutes, diffuse))
+  })
+}
+
 // The least diffuse, of `at_least` minutes or more, that leaves a run of `total` lean enough.
 fn least_diffuse(job: Job, total: Size, at_least: Size) -> Size {
+  claim if succeeds { at_least <= result <= total }
+  claim if succeeds and result > at_least { is_known_too_rich(job, total, result - 1) }
+
   first_passing(at_least, total, minutes => is_lean_enough(job, profile_of(job, total, minutes)))
     else fail Contradiction {}  // A run that's all diffuse is no richer than the diffuse.
 }
 
-// A longer boost adds carbon at every depth, and turning boost into diffuse takes some away. So
-// the case depth sets a least total for any diffuse, and the surface sets a least diffuse for any
+// The case depth sets a least total for any diffuse, and the surface sets a least diffuse for any
 // total. This raises each in turn until neither has to rise. No schedule that works has a smaller
 // total or diffuse than the ones held here, so the first that works is the shortest.
 fn leapfrog(job: Job) -> Schedule? {
+  claim if succeeds {
+    match result {
+      some(found) => is_ruled_out_below(job, found.boost + found.diffuse, found.diffuse)
+      none => is_ruled_out_below(job, job.max_minutes() + 1, 0)
+    }
+  }
+
   claim if succeeds { Profile.read never failed }
   claim if succeeds {
     every Libm.erfc(z) returned answer { erfc.is_possible(z, answer) }
@@ -62,10 +133,9 @@ fn leapfrog(job: Job) -> Schedule? {
 
   var total = 0, diffuse = 0
   loop {
-    total = try first_passing(total, job.max_minutes(), minutes => {
-      is_deep_enough(job, profile_of(job, minutes, diffuse))
-    })
+    invariant is_ruled_out_below(job, total, diffuse)
 
+    total = try least_total(job, diffuse, total)
     needed = least_diffuse(job, total, diffuse)
     if needed == diffuse { return Schedule { boost: total - diffuse, diffuse } }
     diffuse = needed
@@ -74,6 +144,30 @@ fn leapfrog(job: Job) -> Schedule? {
 
 // Fails with Blocked if no schedule meets both targets.
 pub fn shortest(job: Job) -> Schedule {
+  // **No shorter schedule works,** and nor does one as short that has a longer boost.
+  claim if succeeds {
+    is_ruled_out_below(job, result.boost + result.diffuse, result.diffuse)
+  }
+
+  // **An obstacle is named just when it is one.**
+  claim if fails Blocked { obstacles } {
+    obstacles.has(:furnace_too_lean) == (job.surface - job.max_potential > job.tolerance)
+      and obstacles.has(:furnace_too_rich) == (job.min_potential - job.surface > job.tolerance)
+  }
+
+  claim if fails Blocked { obstacles } {
+    if obstacles.any(obstacle => obstacle is :too_shallow(_)) {
+      is_known_too_shallow(job, job.max_minutes(), 0)
+    } else {
+      is_known_deep_enough(job)
+    }
+  }
+
+  claim if fails Blocked { obstacles }
+      and obstacles.any(obstacle => obstacle is :no_time_to_diffuse(_)) {
+    obstacles.size == 1 and is_ruled_out_below(job, job.max_minutes() + 1, 0)
+  }
+
   claim if succeeds { Profile.read never failed }
   claim if succeeds {
     every Libm.erfc(z) returned answer { erfc.is_possible(z, answer) }
