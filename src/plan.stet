@@ -37,6 +37,7 @@ pub type Plan {
   claim (@profile.schedule.boost + @profile.schedule.diffuse) * 60_000_000 <= @job.max_time.micros()
   claim @job.min_potential <= @profile.conditions.boost <= @job.max_potential
   claim @job.min_potential <= @profile.conditions.diffuse <= @job.max_potential
+  claim @profile.conditions == @job.conditions()
   claim @profile.conditions.steel == @job.steel.carbon
     and @profile.conditions.diffusion == @job.diffusion
 

@@ -2,14 +2,37 @@
 import unicode
 import ./job { Job }
 import ./plan { Plan }
-import ./profile { Percent, Reading }
+import ./profile { Percent, Reading, Schedule }
 import ./search { Obstacle }
 
 pub fn recommendation(plan: Plan) -> Text {
+  // She sets her furnace from these lines, so they have the plan's own times and potentials.
+  claim result.bytes.starts_with(times_for(plan.job, plan.profile.schedule))
+
+  // No stage is shown at a potential that her furnace can't hold.
+  claim before stage(_, potential) {
+    plan.job.min_potential <= potential <= plan.job.max_potential
+  }
+
+  // The only case depth that's shown is the plan's, and it's at least what she wanted.
+  claim before reached(depth) {
+    depth == plan.case_depth and depth >= plan.job.wanted_depth()
+  }
+
   [times(plan), results(plan), carbon_table(plan), assumptions].join("\n")
 }
 
+spec fn times_for(job: Job, schedule: Schedule) -> [u8] {
+  diffuse = job.surface.clamp(job.min_potential, job.max_potential)
+  "Recommended schedule for steel with {level(job.steel.carbon)} carbon\n".bytes
+    + "  Boost    {stage(schedule.boost, job.max_potential)}\n".bytes
+    + "  Diffuse  {stage(schedule.diffuse, diffuse)}\n".bytes
+    + "  Total    {clock(schedule.total())}\n".bytes
+}
+
 fn times(plan: Plan) -> Text {
+  claim result.bytes == times_for(plan.job, plan.profile.schedule)
+
   conditions = plan.profile.conditions
   schedule = plan.profile.schedule
   """
