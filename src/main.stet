@@ -6,7 +6,7 @@ import io
 import ./erfc { ImpossibleErfc }
 import ./job { Job }
 import ./plan
-import ./profile { CarbonOutOfBounds }
+import ./profile { CarbonOutOfBounds, is_every_figure_possible }
 import ./report
 import ./search { Blocked, Contradiction }
 
@@ -28,7 +28,38 @@ fn distrust(reason: LogLine) -> u8 {
   io.report(exit_untrusted, "carburize: no schedule is offered, because {reason}")
 }
 
+// The job that was read from the command line got a plan, and that's all that was printed.
+spec fn has_printed_plan() -> Bool {
+  any cli.read<Job>(_, _, _, _, _) returned job {
+    any plan.recommend(_) returned recommended {
+      identical(recommended.job, job) and io.printed() == report.recommendation(recommended).bytes
+    }
+  }
+}
+
+// The same, for the obstacles to that job.
+spec fn has_printed_obstacles() -> Bool {
+  any cli.read<Job>(_, _, _, _, _) returned job {
+    any search.shortest(asked) failed Blocked { obstacles } {
+      identical(asked, job) and io.printed() == report.refusal(job, obstacles).bytes
+    }
+  }
+}
+
 fn main() -> u8 {
+  // The exit codes are written out, as README.md gives them.
+  claim if result == 0 {
+    has_printed_plan() or cli.read<Job> failed cli.Error { reason: :help, .. }
+  }
+
+  claim if result == 1 { has_printed_obstacles() }
+  claim (result == 4) == (io.write_stdout failed _)
+
+  // Nothing is printed after an impossible figure.
+  claim before io.write_stdout(_) { is_every_figure_possible() }
+
+  claim never uses Stdout except [io.write_stdout, cli.read, cli.report]
+
   job = cli.read<Job>("carburize", prints_help: false) catch e {
     if e.reason is not :help { return cli.report(e) }
     return print(e.help.map(line => "{line}\n").join(""), exit_answered)

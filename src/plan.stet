@@ -1,9 +1,8 @@
 // A recommendation. The search only proposes times. They're read again and checked here, and the
 // claims say that no Plan can skip the check.
-import ./erfc { Libm }
 import ./job { Job }
-import ./profile { Profile, Reading, Schedule }
-import ./search { Contradiction }
+import ./profile { Profile, Reading, Schedule, is_every_figure_possible }
+import ./search { Blocked, Contradiction }
 
 pub type Plan {
   pub readonly job: Job,
@@ -51,10 +50,7 @@ pub fn recommend(job: Job) -> Plan {
   }
 
   // One bad figure is enough to offer nothing, even if it was for times that the search dropped.
-  claim if succeeds { Profile.read never failed }
-  claim if succeeds {
-    every Libm.erfc(z) returned answer { erfc.is_possible(z, answer) }
-  }
+  claim if succeeds or fails Blocked { .. } { is_every_figure_possible() }
 
   Plan.checked(job, search.shortest(job))
 }
@@ -64,10 +60,7 @@ fn Plan.checked(job: Job, schedule: Schedule) -> Plan {
     identical(result.job, job) and result.profile.schedule == schedule
   }
 
-  claim if succeeds { Profile.read never failed }
-  claim if succeeds {
-    every Libm.erfc(z) returned answer { erfc.is_possible(z, answer) }
-  }
+  claim if succeeds { is_every_figure_possible() }
 
   // What's checked was read from the profile that's recommended.
   claim before Profile.read(used, _) {
@@ -118,10 +111,7 @@ fn table_rows(profile: Profile, case_depth: F64) -> List<Reading> {
     every row in result { Profile.read returned row }
   }
 
-  claim if succeeds { Profile.read never failed }
-  claim if succeeds {
-    every Libm.erfc(z) returned answer { erfc.is_possible(z, answer) }
-  }
+  claim if succeeds { is_every_figure_possible() }
 
   depths = table_depths(case_depth)
   var rows = List<Reading>()

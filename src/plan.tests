@@ -1,4 +1,4 @@
-import ./erfc { ImpossibleErfc }
+import ./erfc { ImpossibleErfc, Libm }
 import ./job { Depth, Margin, RunTime }
 import ./model { SmallJob, gears }
 import ./profile { Diffusion, Level, Percent }

@@ -77,6 +77,11 @@ pub fn Profile.read(self, depth: F64) -> Reading {
   Reading { depth, carbon }
 }
 
+// No carbon figure so far was out of bounds, and no answer from erfc was impossible.
+pub spec fn is_every_figure_possible() -> Bool {
+  Profile.read never failed and every Libm.erfc(z) returned answer { erfc.is_possible(z, answer) }
+}
+
 // The richest point. After a short diffuse it's under the surface, where the slopes of the two
 // curves cancel. They do so at one depth at most, so the profile only falls from there on.
 pub fn Profile.peak(self) -> Reading {

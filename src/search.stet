@@ -1,7 +1,6 @@
 // Finds the shortest schedule, to the minute, that meets both targets, or what stands in the way.
-import ./erfc { Libm }
 import ./job { Job }
-import ./profile { Profile, Schedule }
+import ./profile { Profile, Schedule, is_every_figure_possible }
 
 // The depths are of the case that the longest run allowed would give, in mm.
 pub type Obstacle =
@@ -126,10 +125,7 @@ fn leapfrog(job: Job) -> Schedule? {
     }
   }
 
-  claim if succeeds { Profile.read never failed }
-  claim if succeeds {
-    every Libm.erfc(z) returned answer { erfc.is_possible(z, answer) }
-  }
+  claim if succeeds { is_every_figure_possible() }
 
   var total = 0, diffuse = 0
   loop {
@@ -168,10 +164,7 @@ pub fn shortest(job: Job) -> Schedule {
     obstacles.size == 1 and is_ruled_out_below(job, job.max_minutes() + 1, 0)
   }
 
-  claim if succeeds { Profile.read never failed }
-  claim if succeeds {
-    every Libm.erfc(z) returned answer { erfc.is_possible(z, answer) }
-  }
+  claim if succeeds or fails Blocked { .. } { is_every_figure_possible() }
 
   // A depth that's shown is where this job's case would end, after the longest run allowed.
   claim before Profile.case_depth(used, level) {

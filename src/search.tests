@@ -1,4 +1,5 @@
 import ./model { SmallJob, gears }
+import ./erfc { Libm }
 
 test "a batch of gears gets the schedule that trying them all finds" {
   expect model.shortest(gears) == shortest(gears)
