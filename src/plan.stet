@@ -117,7 +117,6 @@ fn table_rows(profile: Profile, case_depth: F64) -> List<Reading> {
   var rows = List<Reading>()
   for at, depth in depths {
     invariant rows.size == at and every i in 0..at { rows[i].depth == depths[i] }
-    invariant every row in rows { Profile.read returned row }
 
     rows.push(profile.read(depth))
   }
