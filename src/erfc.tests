@@ -27,3 +27,18 @@ test "an answer from 0 to 1 is refused if it's impossible for its argument" {
   Libm.erfc.answer_next(answer)
   expect checked(z) fails ImpossibleErfc { .. }
 }
+
+// The proofs only say that every answer passed `is_possible`, so this pins how much that lets by.
+// The bounds were worked out separately, from formula 7.1.13.
+test "an answer is refused as soon as it's outside the two enclosing curves" {
+  (z, low, high) = each(
+    (0.01, 0.79218339, 0.991077887),
+    (0.5, 0.439391289, 0.506737776),
+    (2.0, 0.00464479897, 0.00481035492),
+    (10.0, 2.08843762e-45, 2.09218953e-45),
+    (25.0, 8.3001673e-274, 8.30257581e-274),
+  )
+
+  expect is_possible(z, low * 1.0000001) and not is_possible(z, low * 0.9999999)
+  expect is_possible(z, high * 0.9999999) and not is_possible(z, high * 1.0000001)
+}
