@@ -25,6 +25,13 @@ test "a stage that isn't needed is shown as none" {
   expect main() == 0 and Stdout.out.contains("  Diffuse  none\n")
 }
 
+test "a row that has exactly the case carbon is marked as case" {
+  Env.arguments =
+    gears_with("--case-depth 1 --margin 0 --max-potential 0.8 --diffusion 2.4733451e-5")
+
+  expect main() == 0 and Stdout.out.contains("     1.000       0.400  ####################\n")
+}
+
 test "a case that only just reaches the wanted depth isn't shown as less" {
   Env.arguments = gears_with(
     "--case-depth 1.001 --margin 0 --max-potential 0.8 --diffusion 2.4782857609573083e-5"
@@ -102,6 +109,18 @@ test "and for jobs that differ from the gears in what's printed" {
   check_printout(Job { ..job, steel: Steel { carbon: 0.165 }, case_carbon: each(0.35, 0.5) })
 }
 
+test "and at the ends of what the options allow" {
+  check_printout(
+    each(
+      Job { ..model.gears, margin: each(0, 100) },
+      Job { ..model.gears, case_carbon: 0.201, case_depth: 3 },
+      Job { ..model.gears, steel: Steel { carbon: 0 }, case_carbon: 0.001, min_potential: 0 },
+      Job { ..model.gears, surface: 2.11, max_potential: 2.11, tolerance: each(0, 2.11) },
+      Job { ..model.gears, case_depth: 0.001, max_time: 1m, diffusion: 1e-8 },
+    )
+  )
+}
+
 test "and when there's no time to diffuse" {
   job = Job { ..model.gears, case_carbon: each(0.35, 0.45), surface: 0.5, min_potential: 0.4 }
   hurried = Job { ..job, max_time: (search.shortest(job).total() - 1) * 1m }
@@ -126,6 +145,10 @@ test "a job that makes no sense is refused, and the option is named" {
     ("--diffusion", "nan"),
     ("--diffusion", "1e999"),
     ("--margin", "-1"),
+    ("--margin", "101"),
+    ("--margin", "2.5"),
+    ("--case-depth", "0.8004"),
+    ("--tolerance", "0.0005"),
   )
 
   Env.arguments = gears_with("{option} {value}")

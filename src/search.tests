@@ -1,3 +1,4 @@
+import ./job { Millimeters }
 import ./model { SmallJob, gears }
 import ./erfc { Libm }
 
@@ -43,6 +44,18 @@ test "a schedule may take all of the time allowed, and no more" {
 test "allowing a thousand years changes nothing, and takes few more tries" {
   expect shortest(Job { ..gears, max_time: 8_766_000h }) == shortest(gears)
   expect Libm.erfc.calls.size < 2000
+}
+
+test "twice the depth takes the same times at four times the diffusion figure, on any scale" {
+  // The gears' figure and depth are at 5 doublings.
+  doublings = each(0..40)
+  job = Job {
+    ..gears,
+    case_depth: Millimeters.units(25 << doublings),
+    diffusion: gears.diffusion.ldexp(2 * (doublings - 5)),
+  }
+
+  expect shortest(job) == shortest(gears)
 }
 
 fn obstacles_to(job: Job) -> List<Obstacle> {
