@@ -21,6 +21,6 @@
 - A carbon level is from 0 to 2.11%, the most that austenite dissolves, in steps of 0.001. So 80 typed for 0.80 is refused.
 - The steel's carbon has to be below the case carbon, and that has to be below the surface carbon.
 - The case depth is given in steps of 0.001 mm, the margin is a whole number from 0 to 100, and the longest run is at least a minute. Its odd seconds go unused.
-- Carbon is worked out to a millionth of a percent, and the targets are judged on that. A case depth that's shown is rounded down.
+- Carbon is worked out to a millionth of a percent, and the targets and the table's marks are judged on that, though three places are shown. A case depth that's shown is rounded down.
 - The table runs to twice the case depth, in at most 25 round steps.
 - An obstacle is an answer, so it goes to standard output. Errors go to standard error.
