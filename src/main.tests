@@ -96,6 +96,11 @@ test "so is every figure for a shop's job" (seed: u64) {
   for job in model.shop_jobs(seed) { check_printout(job) }
 }
 
+test "and when the richest point is a hair past half a micron" {
+  // It's at 0.23650007 mm, so the model has to find it finely to agree with 0.237.
+  for job in model.shop_jobs(4768) { check_printout(job) }
+}
+
 test "and for jobs that differ from the gears in what's printed" {
   job = each(
     Job { ..model.gears, min_potential: 0.85 },  // It can't diffuse at the wanted surface.

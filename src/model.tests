@@ -109,11 +109,12 @@ fn arrived(job: Job, minutes: Int, depth: F64) -> F64 {
   (depth / (4.0 * job.diffusion * F64(minutes) * 60.0).sqrt()).erfc()
 }
 
-// Samples the profile, and then samples more finely around the best point.
+// Samples the profile, and then samples more finely around the best point. The last step has to be
+// well under the 1e-6 mm that printout.tests allows for it.
 pub fn richest_depth(job: Job, schedule: Schedule) -> F64 {
   var best = 0.0
   var step = (job.diffusion * F64(schedule.boost + schedule.diffuse) * 60.0).sqrt() / 8.0
-  for _ in 0..6 {
+  for _ in 0..8 {
     depths = List.filled_by(21, i => (best + F64(i - 10) * step).abs())
     best = depths.max_by(depth => carbon(job, schedule, depth)) else panic("there are 21")
     step /= 8.0
