@@ -65,6 +65,12 @@ test "each obstacle is named and explained" {
   expect main() == 1 and Stdout.out == "No schedule meets both targets.\n{expected}"
 }
 
+test "a refusal that's only for want of the margin shows the margin" {
+  Env.arguments = gears_with("--max-time 123m --max-potential 1.4")
+  expect main() == 1 and Stdout.out.contains("reaches only 0.839 mm")
+  expect Stdout.out.contains("0.800 mm to 0.40% carbon, plus a 5% margin")
+}
+
 fn command_line(job: Job) -> List<Text> {
   line = "--steel {job.steel} --case-depth {job.case_depth} --case-carbon {job.case_carbon}"
     + " --surface {job.surface} --tolerance {job.tolerance} --margin {job.margin}"
