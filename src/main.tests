@@ -79,12 +79,17 @@ fn command_line(job: Job) -> List<Text> {
   line.words().map(word => Text(word))
 }
 
-// Runs the job from its command line, and checks all that's printed against the model.
-fn check_printout(job: Job) {
+// Runs the job from its command line, and returns the exit code and all that's printed.
+fn run(job: Job) -> (u8, Text) {
   var stdout = FakeStdout.new(), env = FakeEnv.new()
   env.arguments = command_line(job)
   exit_code = with Env = take env, Stdout, Console = edit stdout { main() }
-  text = stdout.out.utf8() else panic("the output is text")
+  (exit_code, stdout.out.utf8() else panic("the output is text"))
+}
+
+// Checks all that's printed for the job against the model.
+fn check_printout(job: Job) {
+  (exit_code, text) = run(job)
   if model.shortest_by_total(job) is some(schedule) {
     expect exit_code == 0
     printout.check_recommendation(text, job, schedule)
@@ -137,6 +142,12 @@ test "and when there's no time to diffuse" {
   hurried = Job { ..job, max_time: (search.shortest(job).total() - 1) * 1m }
   expect model.can_be_deep(hurried) and model.can_meet_surface(hurried)
   check_printout(hurried)
+}
+
+test "any refusal shows what its depth falls short of" (small: SmallJob, seed: u64) {
+  for job in model.shop_jobs(seed) + [small.job()] {
+    if run(job) is (1, text) { printout.check_shortfall(text) }
+  }
 }
 
 test "a job that makes no sense is refused, and the option is named" {

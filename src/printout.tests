@@ -159,3 +159,26 @@ fn Printout.check_surface_obstacle(edit self, job: Job) {
     expect @figures("The furnace can't go below _%.") == [F64(job.min_potential)]
   }
 }
+
+// The checks below don't go line by line. They take a refusal at its word, as a reader who has
+// nothing else would, so that one that's reworded still has to make sense.
+
+// The first number that has `before` and `after` on either side, wherever the lines break.
+fn figure_between(text: Str, before: Str, after: Str) -> F64? {
+  flowed = text.words().map(word => Text(word)).join(" ")
+  for rest in flowed.split_text(before).list()[1..] {
+    if rest.cut_text(after) is (number, some(_)) and number.to_float() is some(figure) {
+      return figure
+    }
+  }
+
+  none
+}
+
+// A depth that's given as the reason is less than what the same printout says is needed.
+pub fn check_shortfall(text: Str) {
+  reached = figure_between(text, "only ", " mm") else return
+  expect figure_between(text, "case depth (", " mm") is some(wanted)
+    and figure_between(text, "plus a ", "% margin") is some(margin)
+    and reached < wanted * (1.0 + margin / 100.0)
+}
