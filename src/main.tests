@@ -57,7 +57,8 @@ test "each obstacle is named and explained" {
     (
       "--max-time 123m --max-potential 1.4",
       "{surface}Every run that's deep enough leaves more than 0.85% at or under the surface.\n"
-        + "With enough diffusing to lower that, 2 h 03 min reaches only 0.839 mm.\n",
+        + "With enough diffusing to lower that, 2 h 03 min reaches only 0.839 mm,\n"
+        + "short of the case depth (0.800 mm to 0.40% carbon, plus a 5% margin).\n",
     ),
   )
 

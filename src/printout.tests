@@ -150,9 +150,10 @@ fn Printout.check_surface_obstacle(edit self, job: Job) {
     expect @figures("Every run that's deep enough leaves more than _% at or under the surface.")
       == [F64(job.surface + job.tolerance)]
 
-    run = @figures("With enough diffusing to lower that, _ h _ min reaches only _ mm.")
+    run = @figures("With enough diffusing to lower that, _ h _ min reaches only _ mm,")
     expect run[..2] == clock_figures(longest)
     expect is_case_depth(job, lean, run[2]) and run[2] < model.aimed_depth(job)
+    expect @figures("short of the case depth ({wanted_depth}).") == depth_figures(job)
   } else if job.max_potential < job.surface {
     expect @figures("The furnace can't go above _%.") == [F64(job.max_potential)]
   } else {

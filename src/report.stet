@@ -120,7 +120,8 @@ fn explanation(job: Job, obstacle: Obstacle) -> Text {
     :furnace_too_rich => "The furnace can't go below {level(job.min_potential)}."
     :no_time_to_diffuse(depth) => """
       Every run that's deep enough leaves more than {level(job.richest_surface())} at or under the surface.
-      With enough diffusing to lower that, {longest} reaches only {reached(depth)}.
+      With enough diffusing to lower that, {longest} reaches only {reached(depth)},
+      short of the case depth ({wanted_depth(job)}).
       """
   }
 }
