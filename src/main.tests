@@ -72,6 +72,19 @@ test "a refusal that's only for want of the margin shows the margin" {
   expect Stdout.out.contains("0.800 mm to 0.40% carbon, plus a 5% margin")
 }
 
+test "a refusal doesn't rule out runs at a potential that it never tried" {
+  job = "--case-depth 2 --case-carbon 0.5 --min-potential 0.4 --max-time 27h30m"
+  Env.arguments = gears_with("{job} --surface 0.6 --tolerance 0.05")
+  expect main() == 1
+  expect Stdout.out.starts_with("No schedule that was tried")
+  expect Stdout.out.contains("diffusing at 0.60%")
+
+  // Diffusing at 0.55% fits the same furnace, and leaves the surface from 0.55% to 0.65%.
+  Env.arguments = gears_with("{job} --surface 0.55 --tolerance 0.1")
+  expect main() == 0 and Stdout.out.contains("  Surface carbon  0.550%")
+  expect Stdout.out.contains("  Richest point   0.650%")
+}
+
 fn command_line(job: Job) -> List<Text> {
   line = "--steel {job.steel} --case-depth {job.case_depth} --case-carbon {job.case_carbon}"
     + " --surface {job.surface} --tolerance {job.tolerance} --margin {job.margin}"
