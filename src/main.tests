@@ -164,6 +164,12 @@ test "any refusal shows what its depth falls short of" (small: SmallJob, seed: u
   }
 }
 
+test "no run that a refusal rules out would have worked" (seed: u64) {
+  for job in model.shop_jobs(seed) {
+    if run(job) is (1, text) { printout.check_runs_ruled_out(text, job) }
+  }
+}
+
 test "a job that makes no sense is refused, and the option is named" {
   (option, value) = each(
     ("--surface", "80"),

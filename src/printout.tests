@@ -183,3 +183,23 @@ pub fn check_shortfall(text: Str) {
     and figure_between(text, "plus a ", "% margin") is some(margin)
     and reached < wanted * (1.0 + margin / 100.0)
 }
+
+// No run that the refusal speaks of meets both targets. It speaks of runs at any potential that the
+// furnace can hold, unless it names one, and "every run" is of any length, unless it gives one.
+pub fn check_runs_ruled_out(text: Str, job: Job) {
+  has_time_limit = figure_between(text, "run of up to ", " h") is not none
+  is_any_length = text.lower_ascii().contains("every run") and not has_time_limit
+  max_time = if is_any_length { job.max_time + 1h } else { job.max_time }
+  named = figure_between(text, "diffusing at ", "%")
+
+  richest = job.surface + job.tolerance
+  for wish in [job.surface - job.tolerance, job.surface, richest] {
+    diffuse = wish.clamp(job.min_potential, job.max_potential)
+    if (diffuse - job.surface).abs() > job.tolerance or diffuse <= job.case_carbon { continue }
+    if named is some(potential) and potential != F64(diffuse) { continue }
+
+    // The model diffuses at the wanted surface, so this moves that and keeps the richest allowed.
+    other = Job { ..job, surface: diffuse, tolerance: richest - diffuse, max_time }
+    expect model.shortest_by_total(other) is none
+  }
+}
