@@ -56,14 +56,15 @@ test "each obstacle is named and explained" {
     ),
     (
       "--max-time 123m --max-potential 1.4",
-      "{surface}Every run that's deep enough leaves more than 0.85% at or under the surface.\n"
+      "{surface}Boosting at 1.40% and diffusing at 0.80%, every run of up to 2 h 03 min\n"
+        + "that's deep enough leaves more than 0.85% at or under the surface.\n"
         + "With enough diffusing to lower that, 2 h 03 min reaches only 0.839 mm,\n"
         + "short of the case depth (0.800 mm to 0.40% carbon, plus a 5% margin).\n",
     ),
   )
 
   Env.arguments = gears_with(changes)
-  expect main() == 1 and Stdout.out == "No schedule meets both targets.\n{expected}"
+  expect main() == 1 and Stdout.out == "No schedule that was tried meets both targets.\n{expected}"
 }
 
 test "a refusal that's only for want of the margin shows the margin" {

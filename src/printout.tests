@@ -122,7 +122,7 @@ fn Printout.check_table(edit self, job: Job, schedule: Schedule) {
 // Expects the printout to name the targets that the model can't meet, and to explain them truly.
 pub fn check_refusal(text: Str, job: Job) {
   var printout = Printout.of(text)
-  expect printout.next() == "No schedule meets both targets."
+  expect printout.next() == "No schedule that was tried meets both targets."
 
   can_be_deep = model.can_be_deep(job)
   if not can_be_deep { printout.check_depth_obstacle(job) }
@@ -147,7 +147,10 @@ fn Printout.check_surface_obstacle(edit self, job: Job) {
 
   longest = model.longest(job)
   if model.splits(longest).first_where(times => model.meets_surface(job, times)) is some(lean) {
-    expect @figures("Every run that's deep enough leaves more than _% at or under the surface.")
+    expect @figures("Boosting at _% and diffusing at _%, every run of up to _ h _ min")
+      == [F64(job.max_potential), model.diffuse_potential(job)] + clock_figures(longest)
+
+    expect @figures("that's deep enough leaves more than _% at or under the surface.")
       == [F64(job.surface + job.tolerance)]
 
     run = @figures("With enough diffusing to lower that, _ h _ min reaches only _ mm,")

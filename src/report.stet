@@ -93,7 +93,7 @@ const assumptions = """
   """
 
 pub fn refusal(job: Job, obstacles: [Obstacle]) -> Text {
-  var text = "No schedule meets both targets.\n"
+  var text = "No schedule that was tried meets both targets.\n"
   for obstacle in obstacles {
     text.add("\nThe obstacle is {target(job, obstacle)}.\n{explanation(job, obstacle)}\n")
   }
@@ -111,6 +111,7 @@ fn target(job: Job, obstacle: Obstacle) -> Text {
 }
 
 fn explanation(job: Job, obstacle: Obstacle) -> Text {
+  conditions = job.conditions()
   longest = clock(job.max_minutes())
   match obstacle {
     :too_shallow(depth) => {
@@ -119,7 +120,8 @@ fn explanation(job: Job, obstacle: Obstacle) -> Text {
     :furnace_too_lean => "The furnace can't go above {level(job.max_potential)}."
     :furnace_too_rich => "The furnace can't go below {level(job.min_potential)}."
     :no_time_to_diffuse(depth) => """
-      Every run that's deep enough leaves more than {level(job.richest_surface())} at or under the surface.
+      Boosting at {level(conditions.boost)} and diffusing at {level(conditions.diffuse)}, every run of up to {longest}
+      that's deep enough leaves more than {level(job.richest_surface())} at or under the surface.
       With enough diffusing to lower that, {longest} reaches only {reached(depth)},
       short of the case depth ({wanted_depth(job)}).
       """
