@@ -44,6 +44,13 @@ pub type Plan {
 // be trusted.
 pub fn recommend(job: Job) -> Plan {
   claim if succeeds { identical(result.job, job) }
+
+  // Nothing changes between the check and the answer. A Plan's own claims can't tell whether its
+  // readings are still those of its times.
+  claim if succeeds {
+    any Plan.checked(_, _) returned checked { identical(result, checked) }
+  }
+
   claim if succeeds {
     times = result.profile.schedule
     search.is_ruled_out_below(job, times.boost + times.diffuse, times.diffuse)
