@@ -28,32 +28,39 @@ fn distrust(reason: LogLine) -> u8 {
   io.report(exit_untrusted, "carburize: no schedule is offered, because {reason}")
 }
 
-// The job that was read from the command line got a plan, and that's all that was printed.
-spec fn has_printed_plan() -> Bool {
+// The job that was read from the command line got a plan, and this is its printout.
+spec fn is_plan(text: [u8]) -> Bool {
   any cli.read<Job>(_, _, _, _, _) returned job {
     any plan.recommend(_) returned recommended {
-      identical(recommended.job, job) and io.printed() == report.recommendation(recommended).bytes
+      identical(recommended.job, job) and text == report.recommendation(recommended).bytes
     }
   }
 }
 
 // The same, for the obstacles to that job.
-spec fn has_printed_obstacles() -> Bool {
+spec fn is_refusal(text: [u8]) -> Bool {
   any cli.read<Job>(_, _, _, _, _) returned job {
     any search.shortest(asked) failed Blocked { obstacles } {
-      identical(asked, job) and io.printed() == report.refusal(job, obstacles).bytes
+      identical(asked, job) and text == report.refusal(job, obstacles).bytes
     }
   }
 }
 
+spec fn is_help_asked_for() -> Bool { cli.read<Job> failed cli.Error { reason: :help, .. } }
+
 fn main() -> u8 {
   // The exit codes are written out, as README.md gives them.
   claim if result == 0 {
-    has_printed_plan() or cli.read<Job> failed cli.Error { reason: :help, .. }
+    (io.printed() is some(text) and is_plan(text)) or is_help_asked_for()
   }
 
-  claim if result == 1 { has_printed_obstacles() }
+  claim if result == 1 { io.printed() is some(text) and is_refusal(text) }
+  claim if result == 2 { cli.read<Job> failed _ }
+  claim if result == 3 { plan.recommend failed _ }
   claim (result == 4) == (io.write_stdout failed _)
+
+  // Whatever the exit code, a job gets nothing but its own answer.
+  claim before io.write_stdout(text) { is_plan(text) or is_refusal(text) or is_help_asked_for() }
 
   // Nothing is printed after an impossible figure.
   claim before io.write_stdout(_) { is_every_figure_possible() }
