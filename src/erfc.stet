@@ -34,6 +34,11 @@ pub fn checked(z: F64) -> F64 {
   claim succeeds == every Libm.erfc(asked) returned answer { is_possible(asked, answer) }
   claim if succeeds { 0.0 <= result <= 1.0 }
 
+  // What's passed on is C's own answer, for this argument.
+  claim if succeeds {
+    any Libm.erfc(asked) returned answer { asked == z and answer == result }
+  }
+
   answer = Libm.erfc(z)
   if not is_possible(z, answer) { fail ImpossibleErfc { z, answer } }
   answer
