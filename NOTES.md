@@ -1,9 +1,12 @@
 # Notes
 
 ## Open questions
-- **What is the shop's "diffusion figure"?** It's taken to be the diffusion coefficient of carbon, in mm²/s. A shop that keeps a depth-per-root-hour factor has to convert it.
+- **What is the shop's "diffusion figure"?** It's taken to be the diffusion coefficient of carbon, in mm²/s. A shop that keeps a depth-per-root-hour factor has to convert it. Any figure above 0 is accepted, so one in the wrong unit isn't noticed: the gears' figure in mm²/h, 0.09, gets a run of one minute. Should figures outside a likely range be refused?
 - **Where is "surface carbon" judged?** With error function curves, the very surface takes the furnace's level at once. One minute of diffusing would then meet any target, and leave the boost's carbon just underneath. So the target also limits the richest point below the surface.
 - **What are "the furnace's limits"?** They're taken to be its lowest and highest carbon potential, and the longest that it may run.
+- **Should the diffuse's potential be searched too?** Only the times are. Diffusing at the lean end of the tolerance is sometimes up to 4% quicker, so it can fit a job that's now refused, but it leaves the surface no room for error.
+- **How wrong does erfc have to be to count as impossible?** An answer is refused if it's outside two curves that enclose the true function. A library that was 2% too high between them would take 3 minutes off the gears' boost, unnoticed. Catching that needs a second erfc, written in Stet.
+- **Should carbon be rounded down?** It's rounded to the nearest. So carbon that's half a millionth of a percent short meets a target, and a row that's just under 0.4 shows 0.400 though it's marked as below the case. Rounding down would end both, but would understate the richest point.
 
 ## Rules that must always hold
 1. The times that I'm given reach my case depth.
@@ -17,6 +20,7 @@
 ## Other rules
 - Of schedules that are equally short, the one with the longest boost is recommended.
 - The margin is part of the depth target. A job that fits only without it is refused, and the depth that it would reach is shown.
+- A refusal that shows a depth also shows the case depth and margin that it falls short of. One for lack of time to diffuse gives the potentials and the longest run that were tried.
 - If boosting alone is deep enough but there's no time to diffuse, the obstacle is the surface carbon. If each target is out of reach by itself, both are named.
 - A carbon level is from 0 to 2.11%, the most that austenite dissolves, in steps of 0.001. So 80 typed for 0.80 is refused.
 - The steel's carbon has to be below the case carbon, and that has to be below the surface carbon.

@@ -22,7 +22,7 @@ Carbon is in percent by weight, and depths are in mm. `--diffusion` is the diffu
 | `--tolerance` | 0.05 | The surface may be this far from `--surface`, and nothing under it may be richer than that allows. |
 | `--margin` | 5 | It aims this many percent deeper. 5 keeps the depth if the diffusion figure is 10% too high. |
 
-It exits with 0 for a schedule or the help, 1 for an obstacle, 2 for a mistake in the options, 3 if the arithmetic can't be trusted, and 4 if the output couldn't be written.
+It exits with 0 for a schedule or the help, 1 for an obstacle, 2 for a mistake in the options, 3 if the arithmetic can't be trusted, and 4 if the output couldn't be written. It also exits with 2 if main.foreign is missing, and with 101 if the C library crashes.
 
 ## How it works
 The boost is at the furnace's highest potential. The diffuse is at the wanted surface carbon, or as near as the furnace can hold. Only the times are searched, and either may be zero. Each change of potential adds one error function curve (src/profile.stet). src/search.stet proposes the times, and src/plan.stet checks them. C supplies only `erfc`, from a sandbox.
@@ -40,21 +40,22 @@ It's proved that no schedule is printed without these checks:
 
 And that neither a schedule nor an obstacle is printed without these:
 - Every carbon figure, even for times that were dropped, is between the lowest and the highest of the steel and the two potentials.
-- Every answer from `erfc` is from 0 to 1, and passed a test against two curves that enclose the true function. The curves are only tested, and a wrong answer between them can go unnoticed.
+- Every answer from `erfc` is from 0 to 1, and passed a test against two curves that enclose the true function. That answer is the one that's used. The curves are only tested, and a wrong answer between them can go unnoticed.
 
 ### Proved
 | What's proved | Where the proof stops |
 |-|-|
 | Each shorter schedule, and each as short with a longer boost, was ruled out: either one that gives at least as much carbon was too shallow, or one that gives at most as much was too rich. | It takes for granted that a longer boost adds carbon, and that turning boost into diffuse takes it away. |
-| In a refusal, the case depth is blamed just when boosting for the whole run falls short, and the furnace just when it can't get within the surface's tolerance. Lack of time to diffuse is blamed only if neither is, and every schedule was ruled out. | It takes the same for granted. The wording is only tested. |
+| In a refusal, the case depth is blamed just when boosting for the whole run falls short of it plus the margin, and the furnace just when it can't get within the surface's tolerance. Lack of time to diffuse is blamed only if neither is, and every schedule was ruled out. | It takes the same for granted, and covers no other potentials. The wording is only tested. |
 | The printout begins with your steel's carbon and the checked times and potentials. The boost is at the furnace's highest potential, and the diffuse is as near to the wanted surface as the furnace can hold. | How a time or a percentage is written is only tested. |
 | The margin's depth is the wanted depth plus the margin, and a schedule's case depth is at least that. Case depths, an obstacle's too, are worked out at your case carbon. | That one is the very end of the case, and rounding it down to print it, are only tested. |
 | The table's rows are readings of the recommended schedule, from the surface to at least twice the case depth. | Their spacing, their marks and how they're printed are only tested. |
-| Exit code 0 means that the help was asked for, or that the plan for the job that was read is all that was printed. 1 means the same of its obstacles. It's 4 just when writing failed. | Reading the options, and exit codes 2 and 3, are only tested. |
+| Exit code 0 means that the help was asked for, or that the plan for the job that was read is all that was printed. 1 means the same of its obstacles. Whatever the code, nothing else is written to standard output for a job. It's 4 just when writing failed. The program's own 2 means that no job could be read, and 3 that planning failed. | Reading the options is only tested, and so is that each such failure gets its code. |
 
 ### Tested
 - The sum of curves, against a textbook's example and a simulation of the steel, and that carbon rises with boost and falls with diffuse.
 - The schedule and the blamed target, against a slow planner (src/model.tests). It tries every schedule for runs of up to 40 minutes, and every total for runs of 2 to 30 hours, at diffusion figures from 5e-6 to 1e-4. The gears are also scaled far beyond those.
 - Every figure and mark that's printed for such jobs, which is read back and compared with that planner's (src/printout.tests).
+- That a refusal shows what its depth falls short of, and rules out no run that would work, even a longer one or one that diffuses at either end of the tolerance.
 - The options' limits, and each sample grade against the carbon that its name says.
 - The built program with the real C library, on extreme jobs and a full disk (test/run.sh).
