@@ -56,6 +56,6 @@ And that neither a schedule nor an obstacle is printed without these:
 - The sum of curves, against a textbook's example and a simulation of the steel, and that carbon rises with boost and falls with diffuse.
 - The schedule and the blamed target, against a slow planner (src/model.tests). It tries every schedule for runs of up to 40 minutes, and every total for runs of 2 to 30 hours, at diffusion figures from 5e-6 to 1e-4. The gears are also scaled far beyond those.
 - Every figure and mark that's printed for such jobs, which is read back and compared with that planner's (src/printout.tests).
-- That a refusal shows what its depth falls short of, and rules out no run that would work, even a longer one or one that diffuses at either end of the tolerance.
+- That a refusal shows what its depth falls short of, and that its wording covers only the runs that were tried, since a longer one or another diffuse potential may work.
 - The options' limits, and each sample grade against the carbon that its name says.
 - The built program with the real C library, on extreme jobs and a full disk (test/run.sh).
