@@ -1,12 +1,7 @@
 # Notes
 
 ## Open questions
-- **What is the shop's "diffusion figure"?** It's taken to be the diffusion coefficient of carbon, in mm²/s. A shop that keeps a depth-per-root-hour factor has to convert it. Any figure above 0 is accepted, so one in the wrong unit isn't noticed: the gears' figure in mm²/h, 0.09, gets a run of one minute. Should figures outside a likely range be refused?
-- **Where is "surface carbon" judged?** With error function curves, the very surface takes the furnace's level at once. One minute of diffusing would then meet any target, and leave the boost's carbon just underneath. So the target also limits the richest point below the surface.
-- **What are "the furnace's limits"?** They're taken to be its lowest and highest carbon potential, and the longest that it may run.
-- **Should the diffuse's potential be searched too?** Only the times are. Diffusing at the lean end of the tolerance is sometimes up to 4% quicker, so it can fit a job that's now refused, but it leaves the surface no room for error.
-- **How wrong does erfc have to be to count as impossible?** An answer is refused if it's outside two curves that enclose the true function. A library that was 2% too high between them would take 3 minutes off the gears' boost, unnoticed. Catching that needs a second erfc, written in Stet.
-- **Should carbon be rounded down?** It's rounded to the nearest. So carbon that's half a millionth of a percent short meets a target, and a row that's just under 0.4 shows 0.400 though it's marked as below the case. Rounding down would end both, but would understate the richest point.
+- **Is a lean furnace an obstacle to a surface that starts in its range?** With a transfer coefficient, the surface is blamed whenever the highest potential is below the range, as the ticket says. If the tolerance takes in the steel's own carbon, a short run would leave the surface in range all the same. Such a furnace makes no case, so the case depth is always blamed too.
 
 ## Rules that must always hold
 1. The times that I'm given reach my case depth.
@@ -16,15 +11,38 @@
 5. If I get no times, I'm told which target is the obstacle, and it really is.
 6. I get no schedule if any carbon that was worked out is below the lowest level in the steel or furnace, or above the highest.
 7. I get no schedule if erfc returned anything impossible.
+8. With a transfer coefficient, my times meet both targets in steel that lags that much, and no shorter schedule that can be tried would.
+9. If I get no times, every sentence of the refusal is true of my job.
+10. No transfer coefficient, however large or small, and no length of run, takes carbon out of its bounds or leaves me with neither a schedule nor an obstacle.
 
 ## Other rules
+- The diffusion figure is carbon's diffusion coefficient in mm²/s. Any finite figure above 0 is accepted, with no check on its size.
+- The surface target also caps the richest point under the surface.
+- The furnace's limits are its lowest and highest carbon potential, and its longest run.
+- Only the times are searched, and not the potentials.
+- An answer from erfc is impossible if it's outside two curves that enclose the true function. That check is enough.
 - Of schedules that are equally short, the one with the longest boost is recommended.
 - The margin is part of the depth target. A job that fits only without it is refused, and the depth that it would reach is shown.
 - A refusal that shows a depth also shows the case depth and margin that it falls short of. One for lack of time to diffuse gives the potentials and the longest run that were tried.
-- If boosting alone is deep enough but there's no time to diffuse, the obstacle is the surface carbon. If each target is out of reach by itself, both are named.
+- Without a transfer coefficient, if boosting alone is deep enough but there's no time to diffuse, the obstacle is the surface carbon. If each target is out of reach by itself, both are named.
 - A carbon level is from 0 to 2.11%, the most that austenite dissolves, in steps of 0.001. So 80 typed for 0.80 is refused.
 - The steel's carbon has to be below the case carbon, and that has to be below the surface carbon.
 - The case depth is given in steps of 0.001 mm, the margin is a whole number from 0 to 100, and the longest run is at least a minute. Its odd seconds go unused.
-- Carbon is worked out to a millionth of a percent, and the targets and the table's marks are judged on that, though three places are shown. A case depth that's shown is rounded down.
+- Carbon is worked out to a millionth of a percent, and the targets and the table's marks are judged on that, though three places are shown. It's rounded to the nearest, except that a refusal's "brings the surface to only" is rounded down. So is a case depth that's shown.
 - The table runs to twice the case depth, in at most 25 round steps.
 - An obstacle is an answer, so it goes to standard output. Errors go to standard error.
+
+### With a transfer coefficient
+- `--transfer B` is optional, and is in mm/s. Any finite figure above 0 is accepted, and anything else is a mistake in the options.
+- Carbon crosses the surface, either way, at B × (potential − surface carbon). A change of potential made t seconds before the end adds erfc(z) − exp(2zu + u²) × erfc(z + u) in place of erfc(z), where z = depth / (2√(Dt)) and u = B√(t/D).
+- The surface carbon is the steel's own at the end of the run. It has to be in its range: within the tolerance on both sides, with nothing under it richer than that. So a thin case may run on until its surface is rich enough, and a furnace whose lowest potential is above the range may do the job by stopping in time.
+- Every figure that's printed is the lagging profile's, and the first assumption says that the surface lags.
+- A refusal blames the case depth if boosting for the whole run falls short of it. After that it blames the surface for the first of these that applies:
+  1. The highest potential is below the range.
+  2. Boosting for the whole run leaves the surface below the range.
+- If neither target has been blamed so far, and no schedule works, it blames the surface for the first of these:
+
+  3. The lowest potential is above the range.
+  4. Every run that's deep enough is too rich at or under the surface. The depth that's shown is the longest run's, with the least diffusing that isn't too rich.
+  5. Whole minutes step over the range.
+- An ordinary job, with a run of up to 100 hours, is answered within about a second.
