@@ -43,3 +43,20 @@ pub fn checked(z: F64) -> F64 {
   if not is_possible(z, answer) { fail ImpossibleErfc { z, answer } }
   answer
 }
+
+// erfc(25) is about 8e-274, and it underflows soon after.
+const first_unscalable = 25.0
+
+// exp(z²) * erfc(z), which falls gently from 1 to 0 even where its two parts overflow and
+// underflow.
+pub fn scaled(z: F64) -> F64 {
+  require z >= 0.0
+
+  if z < first_unscalable { return (z * z).exp() * checked(z) }
+
+  // This is formula 7.1.14 in Abramowitz and Stegun. From 25 on, six terms give all of a float's
+  // digits.
+  var fraction = z
+  for term in reverse 1..=6 { fraction = z + F64(term) / 2.0 / fraction }
+  1.0 / pi.sqrt() / fraction
+}

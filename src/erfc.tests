@@ -42,3 +42,35 @@ test "an answer is refused as soon as it's outside the two enclosing curves" {
   expect is_possible(z, low * 1.0000001) and not is_possible(z, low * 0.9999999)
   expect is_possible(z, high * 0.9999999) and not is_possible(z, high * 1.0000001)
 }
+
+// These were worked out separately, to 40 digits.
+test "scaled erfc is right on both sides of where erfc underflows" {
+  (z, expected) = each(
+    (0.0, 1.0),
+    (0.5, 0.61569034419292587),
+    (5.0, 0.11070463773306863),
+    (24.9, 0.022639987776049505),
+    (25.0, 0.022549572432641359),
+    (27.0, 0.020881607990420941),
+    (1000.0, 0.00056418930145338765),
+    (1e9, 5.6418958354775629e-10),
+  )
+
+  expect scaled(z).is_near(expected, 1e-13 * expected)
+}
+
+test "scaled erfc falls from 1 to 0, over every size of float" {
+  var before = 1.0
+  for exponent in -1074..=1023 {
+    answer = scaled(1.0.ldexp(exponent))
+    expect 0.0 < answer <= before
+    before = answer
+  }
+
+  expect scaled(F64.infinity()) == 0.0
+}
+
+test "scaled erfc refuses an impossible answer too" {
+  Libm.erfc.answer_next(0.9)
+  expect scaled(2.0) fails ImpossibleErfc { .. }
+}
