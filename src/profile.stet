@@ -3,7 +3,11 @@
 // Each change of the furnace's potential starts one curve, which spreads until the run ends:
 //
 //   carbon = steel + (boost - steel) * curve(total time) - (boost - diffuse) * curve(diffuse time)
-//   curve(t) = erfc(depth / (2 * sqrt(D * t)))
+//   curve(t) = erfc(z), where z = depth / (2 * sqrt(D * t))
+//
+// With a transfer coefficient B, the surface lags behind the furnace, and the curve is lower:
+//
+//   curve(t) = erfc(z) - exp(2 * z * u + u * u) * erfc(z + u), where u = B * sqrt(t / D)
 import ./erfc { Libm }
 
 // Percent by weight. Decimals make a level that's exactly on a limit compare as equal to it.
@@ -21,9 +25,17 @@ pub type Level = Carbon where it.units % 1000 == 0, "has to be a multiple of 0.0
 // The diffusion coefficient of carbon, in mm²/s.
 pub type Diffusion = F64 where 0.0 < it <= F64.max_value(), "has to be above 0"
 
+// The carbon transfer coefficient, in mm/s.
+pub type Transfer = F64 where 0.0 < it <= F64.max_value(), "has to be above 0"
+
 // What stays the same, whichever times are tried. `boost` and `diffuse` are furnace potentials.
-pub data Conditions { steel: Carbon, boost: Carbon, diffuse: Carbon, diffusion: Diffusion }
-  where diffuse <= boost
+pub data Conditions {
+  steel: Carbon,
+  boost: Carbon,
+  diffuse: Carbon,
+  diffusion: Diffusion,
+  transfer: Transfer? = none,  // Without one, the surface follows the furnace at once.
+} where diffuse <= boost
 
 pub fn Conditions.lowest(self) -> Carbon { min(@steel, @diffuse) }
 pub fn Conditions.highest(self) -> Carbon { max(@steel, @boost) }
@@ -46,9 +58,24 @@ fn Conditions.spread(self, minutes: Int) -> F64 {
   2.0 * @diffusion.sqrt() * (60.0 * F64(minutes)).sqrt()
 }
 
+// The Biot number u, which says how closely the surface has followed a change of potential. It may
+// overflow or underflow, and then the surface follows at once or not at all.
+fn Conditions.biot(self, transfer: Transfer, minutes: Int) -> F64 {
+  transfer * ((60.0 * F64(minutes)).sqrt() / @diffusion.sqrt())
+}
+
+// How far a lagging curve is below erfc(z). It's written so that no part overflows.
+fn Conditions.lag(self, transfer: Transfer, depth: F64, minutes: Int) -> F64 {
+  z = depth / @spread(minutes)
+  (-z * z).exp() * erfc.scaled(z + @biot(transfer, minutes))
+}
+
 // How much of a change of potential has arrived at `depth`, from 0 to 1.
 fn Conditions.curve(self, depth: F64, minutes: Int) -> F64 {
-  if minutes == 0 { 0.0 } else { erfc.checked(depth / @spread(minutes)) }
+  if minutes == 0 { return 0.0 }
+
+  prompt = erfc.checked(depth / @spread(minutes))
+  if @transfer is some(transfer) { prompt - @lag(transfer, depth, minutes) } else { prompt }
 }
 
 // Every carbon figure that the program works out comes from here.

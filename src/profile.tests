@@ -1,5 +1,7 @@
 const gears = Conditions { steel: 0.2, boost: 1.1, diffuse: 0.8, diffusion: 2.5e-5 }
 
+const lagging = Conditions { ..gears, transfer: 1.3e-4 }
+
 fn after(boost: Size, diffuse: Size) -> Profile {
   Profile { conditions: gears, schedule: Schedule { boost, diffuse } }
 }
@@ -27,8 +29,16 @@ fn simulated(profile: Profile) -> List<F64> {
   rate = conditions.diffusion / (cell_mm * cell_mm)
   var cells = List.filled(400, F64(conditions.steel))
   for second in 0..schedule.total() * 60 {
-    cells[0] = F64(if second < schedule.boost * 60 { conditions.boost } else { conditions.diffuse })
+    potential =
+      F64(if second < schedule.boost * 60 { conditions.boost } else { conditions.diffuse })
+    if conditions.transfer is none { cells[0] = potential }
+
     var above = cells[0]
+    if conditions.transfer is some(transfer) {
+      // The surface's layer is half as thick as the others.
+      cells[0] += 2.0 * (transfer * (potential - above) / cell_mm + rate * (cells[1] - above))
+    }
+
     for i in 1..cells.size - 1 {
       here = cells[i]
       cells[i] += rate * (above - 2.0 * here + cells[i + 1])
@@ -46,6 +56,33 @@ test "the sum of curves matches a simulation of the steel" {
   for i, carbon in simulated(profile) {
     expect F64(profile.read(F64(i) * cell_mm).carbon).is_near(carbon, 0.001)
   }
+}
+
+test "so does the sum of lagging curves, whichever way carbon crosses the surface" {
+  conditions = Conditions { ..gears, diffuse: each(0.8, 0.1), transfer: each(1e-5, 1.3e-4, 1e-3) }
+  (boost, diffuse) = each((120, 0), (0, 120), (100, 20), (30, 90))
+  profile = Profile { conditions, schedule: Schedule { boost, diffuse } }
+  for i, carbon in simulated(profile) {
+    expect F64(profile.read(F64(i) * cell_mm).carbon).is_near(carbon, 0.001)
+  }
+}
+
+test "lag takes the gears' case from 0.84 mm to 0.68" {
+  profile = Profile { conditions: lagging, schedule: Schedule { boost: 150, diffuse: 8 } }
+  expect profile.case_depth(0.4).is_near(0.68, 0.005)
+}
+
+test "as the transfer coefficient grows, carbon goes from the steel's own to that with no lag" {
+  prompt = after(each(1, 600, 1_000_000_000), 0)
+  depth = each(0.0, 0.05, 0.8)
+  carbons = List.filled_by(2098, i => {
+    Profile { ..prompt, conditions: Conditions { ..gears, transfer: 1.0.ldexp(i - 1074) } }.read(
+      depth
+    ).carbon
+  })
+
+  expect carbons.is_sorted()
+  expect carbons.first() == 0.2 and carbons.last() == prompt.read(depth).carbon
 }
 
 test "one minute of diffusing leaves the boost's carbon just under the surface" {
@@ -75,7 +112,8 @@ test "a longer boost adds carbon, and turning boost into diffuse takes it away" 
 ) {
   if conditions.boost <= conditions.steel { return }  // No schedule makes a case.
 
-  shop = Conditions { ..conditions, diffusion: each(5e-6, 1e-4) }
+  transfer: Transfer? = each(none, 1e-5, 1.3e-4, 1e-2, conditions.transfer)
+  shop = Conditions { ..conditions, diffusion: each(5e-6, 1e-4), transfer }
   depth = F64(microns) / 1000.0
   carbon = carbon_after(shop, boost + 1, diffuse, depth)
   expect carbon_after(shop, boost + 2, diffuse, depth) >= carbon
