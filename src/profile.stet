@@ -122,7 +122,33 @@ pub fn Profile.peak(self) -> Reading {
   if slope_ratio <= 1.0 { return @read(0.0) }
 
   z = (slope_ratio.ln() * total / F64(@schedule.boost)).sqrt()
-  @read(z * @conditions.spread(@schedule.diffuse))
+  prompt_depth = z * @conditions.spread(@schedule.diffuse)
+  transfer = @conditions.transfer else return @read(prompt_depth)
+  @read(@lagging_peak_depth(transfer, prompt_depth))
+}
+
+// Lag moves the peak by about the spread over the Biot number. Past this, a float can't show that,
+// and the slopes that would find it begin to underflow.
+const prompt_biot = 1e16
+
+// Lag moves the peak from `prompt_depth` toward the surface. There's no formula for how far.
+fn Profile.lagging_peak_depth(self, transfer: Transfer, prompt_depth: F64) -> F64 {
+  if @conditions.biot(transfer, @schedule.diffuse) > prompt_biot { return prompt_depth }
+  if not @is_rising(transfer, 0.0) { return 0.0 }
+
+  var above = 0.0, below = prompt_depth
+  loop {
+    middle = (above + below) / 2.0
+    if not (above < middle < below) { return above }
+    if @is_rising(transfer, middle) { above = middle } else { below = middle }
+  }
+}
+
+// Whether carbon rises with depth here. A lagging curve's slope is its lag times -B / D.
+fn Profile.is_rising(self, transfer: Transfer, depth: F64) -> Bool {
+  Conditions { steel, boost, diffuse, .. } = @conditions
+  F64(boost - diffuse) * @conditions.lag(transfer, depth, @schedule.diffuse)
+    > F64(boost - steel) * @conditions.lag(transfer, depth, @schedule.total())
 }
 
 // The depth down to which there's at least `level`, or 0 if the surface has less.

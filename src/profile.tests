@@ -96,6 +96,31 @@ test "no depth is richer than the peak" {
   for step in 0..400 { expect profile.read(F64(step) * 0.002).carbon <= peak.carbon }
 }
 
+test "nor is any under a lagging surface" {
+  profile = Profile {
+    conditions: Conditions { ..gears, transfer: each(5e-324, 1e-5, 1.3e-4, 1e-3, 1.0, 1.7e308) },
+    schedule: Schedule { boost: each(0, 1, 45, 600), diffuse: each(0, 1, 45, 600) },
+  }
+
+  peak = profile.peak()
+  for step in 0..400 { expect profile.read(F64(step) * 0.002).carbon <= peak.carbon }
+}
+
+test "lag moves the peak toward the surface, and less so as the transfer coefficient grows" {
+  prompt = after(224, 4)
+  expect Profile { ..prompt, conditions: lagging }.peak().depth.is_near(0.036, 0.0005)
+
+  var depth = 0.0
+  for exponent in -1074..=1023 by 3 {
+    conditions = Conditions { ..gears, transfer: 1.0.ldexp(exponent) }
+    peak = Profile { ..prompt, conditions }.peak()
+    expect peak.depth >= depth - 1e-12
+    depth = peak.depth
+  }
+
+  expect depth == prompt.peak().depth
+}
+
 type Minutes = Int where 0 <= it <= 1800
 type Microns = Int where 0 <= it <= 5000
 
