@@ -1,6 +1,6 @@
 // What the heat treater asks for, and what her furnace can do.
 import cli
-import ./profile { Conditions, Diffusion, Level, Percent }
+import ./profile { Conditions, Diffusion, Level, Percent, Transfer }
 import ./steel { Steel }
 
 pub type Millimeters = Decimal(3)
@@ -20,7 +20,9 @@ pub data Job {
   max_potential: Level,      // its highest
   max_time: RunTime,         // the longest run, such as 12h or 7h30m
   diffusion: Diffusion,      // carbon's diffusion coefficient in mm²/s, such as 2.5e-5
-  margin: Margin = 5,        // how much deeper to aim, for safety
+  // carbon's transfer coefficient in mm/s, such as 1.3e-4, if the surface lags
+  transfer: Transfer? = none,
+  margin: Margin = 5,  // how much deeper to aim, for safety
 }
   where steel.carbon < case_carbon, "--steel has to be below --case-carbon, or the case has no end",
     case_carbon < surface, "--surface has to be above --case-carbon",
@@ -36,11 +38,15 @@ pub Job is cli.Cli {
   max_potential as "--max-potential PERCENT",
   max_time as "--max-time TIME",
   diffusion as "--diffusion D",
+  transfer as "--transfer B",
   margin as "--margin PERCENT"
 }
 
 pub fn Job.leanest_surface(self) -> Percent { @surface - @tolerance }
 pub fn Job.richest_surface(self) -> Percent { @surface + @tolerance }
+
+// Whether the surface lags behind the furnace.
+pub fn Job.lags(self) -> Bool { @transfer is not none }
 
 pub fn Job.max_minutes(self) -> Size {
   claim result * 60_000_000 <= @max_time.micros() < (result + 1) * 60_000_000
@@ -71,5 +77,11 @@ pub fn Job.conditions(self) -> Conditions {
   claim if result.diffuse < @surface { result.diffuse == @max_potential }
 
   diffuse = min(max(@surface, @min_potential), @max_potential)
-  Conditions { steel: @steel.carbon, boost: @max_potential, diffuse, diffusion: @diffusion }
+  Conditions {
+    steel: @steel.carbon,
+    boost: @max_potential,
+    diffuse,
+    diffusion: @diffusion,
+    transfer: @transfer,
+  }
 }

@@ -20,6 +20,23 @@ test "the gears get times, a table and the assumptions" {
   expect main() == 0 and Stdout.out == gears_report and Log.lines.is_empty()
 }
 
+const lagging_gears_report: [u8] = embed "../test/lagging-gears.out"
+const thin_case_report: [u8] = embed "../test/lagging-thin-case.out"
+const rich_furnace_report: [u8] = embed "../test/lagging-rich-furnace.out"
+const deep_case_report: [u8] = embed "../test/lagging-deep-case.out"
+
+test "with a transfer coefficient, the times and figures are those of a lagging surface" {
+  (changes, expected) = each(
+    ("", lagging_gears_report),
+    ("--case-depth 0.2", thin_case_report),  // It runs on until the surface is rich enough.
+    ("--case-depth 0.5 --min-potential 0.95", rich_furnace_report),  // It stops in time.
+    ("--case-depth 3 --max-potential 1.2 --max-time 60h --transfer 4e-4", deep_case_report),
+  )
+
+  Env.arguments = gears_with("--steel 8620 --transfer 1.3e-4 {changes}")
+  expect main() == 0 and Stdout.out == expected and Log.lines.is_empty()
+}
+
 test "a stage that isn't needed is shown as none" {
   Env.arguments = gears_with("--max-potential 0.85")
   expect main() == 0 and Stdout.out.contains("  Diffuse  none\n")
@@ -64,6 +81,37 @@ test "each obstacle is named and explained" {
   )
 
   Env.arguments = gears_with(changes)
+  expect main() == 1 and Stdout.out == "No schedule that was tried meets both targets.\n{expected}"
+}
+
+test "so is each obstacle to a lagging surface" {
+  depth = "\nThe obstacle is the case depth (0.800 mm to 0.40% carbon, plus a 5% margin).\n"
+  surface = "\nThe obstacle is the surface carbon (0.80%, give or take 0.05%).\n"
+  (changes, expected) = each(
+    ("--case-depth 0.2 --max-potential 0.7", "{surface}The furnace can't go above 0.70%.\n"),
+    (
+      "--max-time 20m",
+      "{depth}Boosting at 1.10% for all of the 0 h 20 min reaches only 0.168 mm.\n"
+        + "{surface}Boosting at 1.10% for all of the 0 h 20 min brings the surface to only 0.689%.\n",
+    ),
+    ("--min-potential 1.0", "{surface}The furnace can't go below 1.00%.\n"),
+    (
+      "--case-depth 1.5 --surface 0.7 --max-potential 1.4 --max-time 8h55m",
+      "\nThe obstacle is the surface carbon (0.70%, give or take 0.05%).\n"
+        + "Boosting at 1.40% and diffusing at 0.70%, every run of up to 8 h 55 min\n"
+        + "that's deep enough leaves more than 0.75% at or under the surface.\n"
+        + "With enough diffusing to lower that, 8 h 55 min reaches only 1.570 mm,\n"
+        + "short of the case depth (1.500 mm to 0.40% carbon, plus a 5% margin).\n",
+    ),
+    (
+      "--max-time 4h --tolerance 0",
+      "\nThe obstacle is the surface carbon (0.80%, give or take 0.00%).\n"
+        + "Boosting at 1.10% and diffusing at 0.80%, no run of up to 4 h 00 min\n"
+        + "that's deep enough ends on a whole minute within so small a tolerance.\n",
+    ),
+  )
+
+  Env.arguments = gears_with("--steel 8620 --transfer 1.3e-4 {changes}")
   expect main() == 1 and Stdout.out == "No schedule that was tried meets both targets.\n{expected}"
 }
 
@@ -187,6 +235,12 @@ test "a job that makes no sense is refused, and the option is named" {
     ("--diffusion", "0"),
     ("--diffusion", "nan"),
     ("--diffusion", "1e999"),
+    ("--transfer", "0"),
+    ("--transfer", "-1.3e-4"),
+    ("--transfer", "nan"),
+    ("--transfer", "inf"),
+    ("--transfer", "1e999"),
+    ("--transfer", "fast"),
     ("--margin", "-1"),
     ("--margin", "101"),
     ("--margin", "2.5"),
@@ -203,6 +257,12 @@ test "the help lists just the grades that --steel takes" {
   expect main() == 0 and Log.lines.is_empty()
   expect Stdout.out.starts_with("usage: carburize [options]\n")
   expect Stdout.out.contains("in percent, or {steel.grade_labels().join(", ")} (required)\n")
+}
+
+test "the help gives the transfer coefficient's unit and an example" {
+  Env.arguments = ["--help"]
+  expect main() == 0 and Stdout.out.contains("--transfer B")
+  expect Stdout.out.contains("transfer coefficient in mm/s, such as 1.3e-4")
 }
 
 test "output that's lost gives exit code 4, whatever it was" {

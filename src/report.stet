@@ -2,7 +2,7 @@
 import unicode
 import ./job { Job }
 import ./plan { Plan }
-import ./profile { Percent, Reading, Schedule }
+import ./profile { Carbon, Percent, Reading, Schedule }
 import ./search { Obstacle }
 
 pub fn recommendation(plan: Plan) -> Text {
@@ -19,7 +19,7 @@ pub fn recommendation(plan: Plan) -> Text {
     depth == plan.case_depth and depth >= plan.job.wanted_depth()
   }
 
-  [times(plan), results(plan), carbon_table(plan), assumptions].join("\n")
+  [times(plan), results(plan), carbon_table(plan), assumptions(plan.job)].join("\n")
 }
 
 spec fn times_for(job: Job, schedule: Schedule) -> [u8] {
@@ -76,21 +76,36 @@ fn carbon_table(plan: Plan) -> Text {
   unicode.format_table(rows, [:right, :right])
 }
 
-const assumptions = """
-  Simplifying assumptions
-    - The surface takes on the furnace's potential at once, and so does each
-      change of potential. Real furnaces and surfaces lag, most of all in short
-      stages, so a real part may need longer in both.
-    - The times are at temperature. Heating, cooling and quenching move no carbon.
-    - One diffusion figure holds throughout. Really it rises with carbon.
-    - The part is flat, and much thicker than its case. Tooth tips and corners
-      take up more carbon, and roots less.
-    - The steel starts uniform, and all of its carbon stays dissolved. Keep the
-      boost below the level at which your steel forms carbides.
-    - Case depth is judged by carbon and not by hardness, before any grinding.
-  Confirm a new schedule with a test piece.
-
+fn assumptions(job: Job) -> Text {
   """
+    Simplifying assumptions
+      - {surface_assumption(job)}
+      - The times are at temperature. Heating, cooling and quenching move no carbon.
+      - One diffusion figure holds throughout. Really it rises with carbon.
+      - The part is flat, and much thicker than its case. Tooth tips and corners
+        take up more carbon, and roots less.
+      - The steel starts uniform, and all of its carbon stays dissolved. Keep the
+        boost below the level at which your steel forms carbides.
+      - Case depth is judged by carbon and not by hardness, before any grinding.
+    Confirm a new schedule with a test piece.
+
+    """
+}
+
+fn surface_assumption(job: Job) -> Str {
+  if job.lags() {
+    """
+      The surface lags by your transfer coefficient, which holds throughout. The
+          furnace itself changes potential at once, though a real one takes minutes.
+      """
+  } else {
+    """
+      The surface takes on the furnace's potential at once, and so does each
+          change of potential. Real furnaces and surfaces lag, most of all in short
+          stages, so a real part may need longer in both.
+      """
+  }
+}
 
 pub fn refusal(job: Job, obstacles: [Obstacle]) -> Text {
   var text = "No schedule that was tried meets both targets.\n"
@@ -104,7 +119,11 @@ pub fn refusal(job: Job, obstacles: [Obstacle]) -> Text {
 fn target(job: Job, obstacle: Obstacle) -> Text {
   match obstacle {
     :too_shallow(_) => "the case depth ({wanted_depth(job)})"
-    :furnace_too_lean | :furnace_too_rich | :no_time_to_diffuse(_) => {
+    :furnace_too_lean
+        | :furnace_too_rich
+        | :no_time_to_diffuse(_)
+        | :no_time_to_enrich(_)
+        | :between_minutes => {
       "the surface carbon ({wanted_surface(job)})"
     }
   }
@@ -125,6 +144,14 @@ fn explanation(job: Job, obstacle: Obstacle) -> Text {
       With enough diffusing to lower that, {longest} reaches only {reached(depth)},
       short of the case depth ({wanted_depth(job)}).
       """
+    :no_time_to_enrich(surface) => {
+      "Boosting at {level(job.max_potential)} for all of the {longest}"
+        + " brings the surface to only {carbon_reached(surface)}."
+    }
+    :between_minutes => """
+      Boosting at {level(conditions.boost)} and diffusing at {level(conditions.diffuse)}, no run of up to {longest}
+      that's deep enough ends on a whole minute within so small a tolerance.
+      """
   }
 }
 
@@ -143,6 +170,11 @@ fn reached(depth: F64) -> Text {
   microns = if nearest / 1000.0 <= depth { nearest } else { nearest - 1.0 }
   "{(microns / 1000.0).to_fixed(3)} mm"
 }
+
+type Thousandths = Decimal(3)
+
+// Rounds down, so that a surface that falls short never looks as if it's in its range.
+fn carbon_reached(surface: Carbon) -> Text { "{Thousandths.units(surface.units / 1000)}%" }
 
 fn carbon(reading: Reading) -> Text { F64(reading.carbon).to_fixed(3) }
 

@@ -18,3 +18,8 @@ test "a depth is rounded down, but one that's a whole number of microns is kept"
     expect reached(F64(exact).nextafter(0.0)) == "{exact - 0.001} mm"
   }
 }
+
+test "a surface that falls short is rounded down" {
+  expect [carbon_reached(0), carbon_reached(0.689), carbon_reached(0.749999)]
+    == ["0.000%", "0.689%", "0.749%"]
+}

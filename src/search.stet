@@ -1,13 +1,15 @@
 // Finds the shortest schedule, to the minute, that meets both targets, or what stands in the way.
 import ./job { Job }
-import ./profile { Profile, Schedule, is_every_figure_possible }
+import ./profile { Carbon, Profile, Schedule, is_every_figure_possible }
 
 // The depths are of the case that the longest run allowed would give, in mm.
 pub type Obstacle =
-  | too_shallow(F64)         // Even a run that's all boost falls short.
-  | furnace_too_lean         // Its highest potential is below the surface's range.
-  | furnace_too_rich         // Its lowest potential is above that range.
-  | no_time_to_diffuse(F64)  // Every run that's deep enough is too rich. This one is lean enough.
+  | too_shallow(F64)           // Even a run that's all boost falls short.
+  | furnace_too_lean           // Its highest potential is below the surface's range.
+  | furnace_too_rich           // Its lowest potential is above that range.
+  | no_time_to_diffuse(F64)    // Every run that's deep enough is too rich. This one is lean enough.
+  | no_time_to_enrich(Carbon)  // Even a run that's all boost leaves a lagging surface this lean.
+  | between_minutes            // Whole minutes step over the range of a lagging surface.
 
 pub data Blocked { obstacles: List<Obstacle> } where not obstacles.is_empty()
 
@@ -23,8 +25,23 @@ fn is_deep_enough(job: Job, profile: Profile) -> Bool {
   profile.read(job.aimed_depth()).carbon >= job.case_carbon
 }
 
+fn is_rich_enough(job: Job, profile: Profile) -> Bool {
+  profile.read(0.0).carbon >= job.leanest_surface()
+}
+
 fn is_lean_enough(job: Job, profile: Profile) -> Bool {
+  // A lagging peak is slow to find, and one that's very near the surface may round to less than it.
+  if job.lags() and profile.read(0.0).carbon > job.richest_surface() { return false }
+
   profile.peak().carbon <= job.richest_surface()
+}
+
+// What a run has to be long enough for.
+type Goal = depth | depth_and_surface
+
+// A surface that doesn't lag is as rich as the furnace from the start, so it needs no time.
+fn goal_of(job: Job) -> Goal {
+  if job.lags() { :depth_and_surface } else { :depth }
 }
 
 // A longer boost adds carbon at every depth, and turning boost into diffuse takes some away. So one
@@ -90,8 +107,8 @@ fn first_passing<E>(low: Size, high: Size, passes: fn(Size) -> Bool fails E) -> 
   last
 }
 
-// The least total, of `at_least` minutes or more, that's deep enough with this much `diffuse`.
-fn least_total(job: Job, diffuse: Size, at_least: Size) -> Size? {
+// The least total, of `at_least` minutes or more, that meets the goal with this much `diffuse`.
+fn least_total(job: Job, goal: Goal, diffuse: Size, at_least: Size) -> Size? {
   claim if succeeds {
     match result {
       some(total) => at_least <= total <= job.max_minutes()
@@ -101,23 +118,31 @@ fn least_total(job: Job, diffuse: Size, at_least: Size) -> Size? {
   }
 
   first_passing(at_least, job.max_minutes(), minutes => {
-    is_deep_enough(job, profile_of(job, minutes, diffuse))
+    profile = profile_of(job, minutes, diffuse)
+    is_deep_enough(job, profile) and (goal is :depth or is_rich_enough(job, profile))
   })
 }
 
 // The least diffuse, of `at_least` minutes or more, that leaves a run of `total` lean enough.
-fn least_diffuse(job: Job, total: Size, at_least: Size) -> Size {
-  claim if succeeds { at_least <= result <= total }
-  claim if succeeds and result > at_least { is_known_too_rich(job, total, result - 1) }
+fn least_diffuse(job: Job, total: Size, at_least: Size) -> Size? {
+  claim if succeeds and result is some(diffuse) {
+    at_least <= diffuse <= total
+      and (diffuse == at_least or is_known_too_rich(job, total, diffuse - 1))
+  }
 
-  first_passing(at_least, total, minutes => is_lean_enough(job, profile_of(job, total, minutes)))
-    else fail Contradiction {}  // A run that's all diffuse is no richer than the diffuse.
+  least = first_passing(at_least, total, minutes => {
+    is_lean_enough(job, profile_of(job, total, minutes))
+  })
+
+  // A run that's all diffuse is no richer than the diffuse.
+  if least is none and job.min_potential <= job.richest_surface() { fail Contradiction {} }
+  least
 }
 
-// The case depth sets a least total for any diffuse, and the surface sets a least diffuse for any
-// total. This raises each in turn until neither has to rise. No schedule that works has a smaller
-// total or diffuse than the ones held here, so the first that works is the shortest.
-fn leapfrog(job: Job) -> Schedule? {
+// The goal sets a least total for any diffuse, and the top of the surface's range sets a least
+// diffuse for any total. This raises each in turn until neither has to rise. No schedule that works
+// has a smaller total or diffuse than the ones held here, so the first that works is the shortest.
+fn leapfrog(job: Job, goal: Goal) -> Schedule? {
   claim if succeeds {
     match result {
       some(found) => is_ruled_out_below(job, found.boost + found.diffuse, found.diffuse)
@@ -131,8 +156,8 @@ fn leapfrog(job: Job) -> Schedule? {
   loop {
     invariant is_ruled_out_below(job, total, diffuse)
 
-    total = try least_total(job, diffuse, total)
-    needed = least_diffuse(job, total, diffuse)
+    total = try least_total(job, goal, diffuse, total)
+    needed = try least_diffuse(job, total, diffuse)
     if needed == diffuse { return Schedule { boost: total - diffuse, diffuse } }
     diffuse = needed
   }
@@ -189,12 +214,29 @@ pub fn shortest(job: Job) -> Schedule {
     obstacles.push(:too_shallow(all_boost.case_depth(job.case_carbon)))
   }
 
-  if job.max_potential < job.leanest_surface() { obstacles.push(:furnace_too_lean) }
-  if job.min_potential > job.richest_surface() { obstacles.push(:furnace_too_rich) }
+  if job.max_potential < job.leanest_surface() {
+    obstacles.push(:furnace_too_lean)
+  } else if job.lags() {
+    // A furnace that's too rich isn't blamed yet, since the run may stop in time.
+    surface = all_boost.read(0.0).carbon
+    if surface < job.leanest_surface() { obstacles.push(:no_time_to_enrich(surface)) }
+  } else if job.min_potential > job.richest_surface() {
+    obstacles.push(:furnace_too_rich)
+  }
+
   if not obstacles.is_empty() { fail Blocked { obstacles } }
 
-  leapfrog(job) else {
-    lean = profile_of(job, longest, least_diffuse(job, longest, 0))
-    fail Blocked { obstacles: [:no_time_to_diffuse(lean.case_depth(job.case_carbon))] }
-  }
+  leapfrog(job, goal_of(job)) else fail Blocked { obstacles: [surface_obstacle(job)] }
+}
+
+// Why no schedule works, though a run that's all boost is deep enough and rich enough.
+fn surface_obstacle(job: Job) -> Obstacle {
+  if job.min_potential > job.richest_surface() { return :furnace_too_rich }
+
+  // If some run is deep enough and isn't too rich, then it's too lean.
+  if job.lags() and leapfrog(job, :depth) is not none { return :between_minutes }
+
+  longest = job.max_minutes()
+  diffuse = least_diffuse(job, longest, 0) else panic("the furnace can hold a lean enough level")
+  :no_time_to_diffuse(profile_of(job, longest, diffuse).case_depth(job.case_carbon))
 }
