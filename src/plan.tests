@@ -75,6 +75,30 @@ test "any job at all gets a plan or an obstacle" (
   _ = recommend(job) catch Blocked(_) { return }
 }
 
+// These take thousands of years, so they end within a float's error of the case carbon. Their
+// profiles are so flat that the same error once put a soft spot inside the case.
+test "a lagging case that's flat to the last digit gets a plan" {
+  (steel, diffusion, transfer, margin) = each(
+    (0, 3.0098228971500995e20, 8.211094909700275, 0),
+    (200, 1.5984543033501808e16, 0.06330190897974149, 5),
+    (0, 994997036772.5164, 0.0004929770813601375, 0),
+  )
+
+  job = Job {
+    ..gears,
+    steel: Steel { carbon: level(steel) },
+    case_carbon: level(steel + 1),
+    tolerance: 2.11,
+    max_potential: 2.11,
+    max_time: 300_000_000h,
+    diffusion,
+    transfer,
+    margin,
+  }
+
+  expect recommend(job).case_depth >= 0.8
+}
+
 // Answers truly, apart from one call.
 type FaultyLibm { bad_call: Int, calls_made: Int = 0 }
 

@@ -78,6 +78,17 @@ fn Conditions.curve(self, depth: F64, minutes: Int) -> F64 {
   if @transfer is some(transfer) { prompt - @lag(transfer, depth, minutes) } else { prompt }
 }
 
+// A lagging curve is the difference of two floats, and its error could make the deeper of two very
+// near depths read as the richer. So depths are rounded up to a grid, which has a few billion steps
+// to the spread. Its step is a power of two, so that it seldom moves as the run gets longer.
+fn Profile.resolved(self, depth: F64) -> F64 {
+  if @conditions.transfer is none { return depth }
+
+  (_, exponent) = @conditions.spread(@schedule.total()).frexp()
+  step = 1.0.ldexp(exponent - 32)
+  (depth / step).ceil() * step
+}
+
 // Every carbon figure that the program works out comes from here.
 pub fn Profile.read(self, depth: F64) -> Reading {
   require depth >= 0.0
@@ -93,8 +104,9 @@ pub fn Profile.read(self, depth: F64) -> Reading {
   }
 
   Conditions { steel, boost, diffuse, .. } = @conditions
-  gained = F64(boost - steel) * @conditions.curve(depth, @schedule.total())
-  lost = F64(boost - diffuse) * @conditions.curve(depth, @schedule.diffuse)
+  resolved = @resolved(depth)
+  gained = F64(boost - steel) * @conditions.curve(resolved, @schedule.total())
+  lost = F64(boost - diffuse) * @conditions.curve(resolved, @schedule.diffuse)
   carbon = Percent.from_float(F64(steel) + gained - lost, :half_even)
     else panic("each term of the sum is a few percent at most")
 
