@@ -1,5 +1,6 @@
 // Jobs for the tests, and a slow planner to compare with. It's written from the rules in NOTES.md.
 // It tries every schedule, looks for the peak by sampling, and uses Stet's erfc and not C's.
+import math { pi }
 import random
 import ./job { Job, Millimeters }
 import ./profile { Percent, Schedule }
@@ -14,6 +15,8 @@ pub const gears = Job {
   max_time: 12h,
   diffusion: 2.5e-5,
 }
+
+pub const lagging_gears = Job { ..gears, transfer: 1.3e-4 }
 
 // Carbon is in hundredths of a percent, and runs are short enough to try every schedule.
 pub data SmallJob {
@@ -86,6 +89,36 @@ pub fn shop_jobs(seed: u64) -> List<Job> {
   [job, Job { ..job, max_time: (schedule.boost + schedule.diffuse) * 1m - 1s }]
 }
 
+// A job with a transfer coefficient and a run of up to `max_minutes`. Its surface, tolerance and
+// depth are drawn near what the longest run can give, since that's where the rules differ.
+fn lagging_job(seed: u64, max_minutes: Int) -> Job {
+  var rng = random.new(seed)
+  shop = shop_job(rng.next())
+  minutes = rng.between(max_minutes / 4, max_minutes)
+  biot = 10.0.pow(2.2 * rng.float() - 0.2)
+  max_potential = shop.max_potential + if rng.chance(0.2) { -0.03 } else { 0.15 }
+  job = Job {
+    ..shop,
+    tolerance: if rng.chance(0.3) { 0 } else { shop.tolerance },
+    min_potential: level_between(edit rng, 0.2, min(max_potential, shop.surface + 0.3)),
+    max_potential,
+    max_time: minutes * 1m,
+    transfer: biot * (shop.diffusion / (60.0 * F64(minutes))).sqrt(),
+  }
+
+  most = case_depth(job, Schedule { boost: minutes, diffuse: 0 })
+  millimeters = 0.001 + (0.1 + rng.float()) * most / (1.0 + F64(job.margin) / 100.0)
+  Job { ..job, case_depth: Millimeters.from_float(millimeters, :half_up) else panic("it's small") }
+}
+
+// Such a job, and if it can be done, the same with a second less than it needs.
+pub fn lagging_jobs(seed: u64, max_minutes: Int) -> List<Job> {
+  job = lagging_job(seed, max_minutes)
+  schedule = shortest_by_total(job) else return [job]
+  max_time = (schedule.boost + schedule.diffuse) * 1m - 1s
+  if max_time < 1m { [job] } else { [job, Job { ..job, max_time }] }
+}
+
 pub fn longest(job: Job) -> Int { job.max_time.seconds() / 60 }
 
 // The program works to a millionth of a percent.
@@ -106,7 +139,21 @@ pub fn diffuse_potential(job: Job) -> F64 {
 
 fn arrived(job: Job, minutes: Int, depth: F64) -> F64 {
   if minutes == 0 { return 0.0 }
-  (depth / (4.0 * job.diffusion * F64(minutes) * 60.0).sqrt()).erfc()
+  z = depth / (4.0 * job.diffusion * F64(minutes) * 60.0).sqrt()
+  transfer = job.transfer else return z.erfc()
+  u = transfer * (F64(minutes) * 60.0 / job.diffusion).sqrt()
+  if z + u < 12.0 {
+    return z.erfc() - (2.0 * z * u + u * u).exp() * (z + u).erfc()
+  }
+
+  // That would soon overflow, so this uses erfc's asymptotic series.
+  var sum = 0.0, term = 1.0
+  for n in 1..=14 {
+    sum += term
+    term *= -F64(2 * n - 1) / (2.0 * (z + u) * (z + u))
+  }
+
+  z.erfc() - (-z * z).exp() * sum / ((z + u) * pi.sqrt())
 }
 
 // Samples the profile, and then samples more finely around the best point. The last step has to be
@@ -153,6 +200,15 @@ pub fn meets_surface(job: Job, schedule: Schedule) -> Bool {
     and richest(job, schedule) - F64(job.surface) <= allowed
 }
 
+// The two halves of that.
+pub fn is_too_lean(job: Job, schedule: Schedule) -> Bool {
+  F64(job.surface) - carbon(job, schedule, 0.0) > F64(job.tolerance) + rounding
+}
+
+pub fn is_too_rich(job: Job, schedule: Schedule) -> Bool {
+  richest(job, schedule) - F64(job.surface) > F64(job.tolerance) + rounding
+}
+
 // Shortest first, and of those that are equally short, longest boost first.
 pub fn every_schedule(job: Job) -> List<Schedule> {
   var schedules = List<Schedule>()
@@ -170,26 +226,36 @@ pub fn shortest(job: Job) -> Schedule? {
 }
 
 // The same answer for a long run, which has over a million schedules. It tries every total, but
-// only with the most diffuse that's deep enough, since turning boost into diffuse adds no carbon.
+// only with the most diffuse that leaves enough carbon, since turning boost into diffuse adds none.
 pub fn shortest_by_total(job: Job) -> Schedule? {
+  enough = leanest_runs(job, times => meets_depth(job, times) and not is_too_lean(job, times))
+  first = try enough.first_where(times => meets_surface(job, times))
+  splits(first.boost + first.diffuse).first_where(times => meets_surface(job, times))
+}
+
+// For each total in turn, the schedule with the most diffuse that still has enough carbon.
+fn leanest_runs(job: Job, has_enough: fn(Schedule) -> Bool) -> List<Schedule> {
   all_minutes = List.filled_by(longest(job) + 1, minutes => minutes)
+  var runs = List<Schedule>()
   for total in 1..=longest(job) {
-    too_shallow = all_minutes[..total + 1].partition_point(diffuse => {
-      meets_depth(job, Schedule { boost: total - diffuse, diffuse })
+    too_much = all_minutes[..total + 1].partition_point(diffuse => {
+      has_enough(Schedule { boost: total - diffuse, diffuse })
     })
 
-    if too_shallow == 0 { continue }
-    diffuse = too_shallow - 1
-    if meets_surface(job, Schedule { boost: total - diffuse, diffuse }) {
-      return splits(total).first_where(times => meets_surface(job, times))
+    if too_much > 0 {
+      runs.push(Schedule { boost: total - too_much + 1, diffuse: too_much - 1 })
     }
   }
 
-  none
+  runs
 }
 
 test "trying every total finds what trying every schedule does" (small: SmallJob) {
   expect shortest_by_total(small.job()) == shortest(small.job())
+}
+
+test "and so it does when the surface lags" (seed: u64) {
+  for job in lagging_jobs(seed, 40) { expect shortest_by_total(job) == shortest(job) }
 }
 
 // Whether some schedule would meet the one target, if the other didn't matter.
@@ -197,4 +263,19 @@ pub fn can_be_deep(job: Job) -> Bool { splits(longest(job)).any(times => meets_d
 
 pub fn can_meet_surface(job: Job) -> Bool {
   meets_surface(job, Schedule { boost: 0, diffuse: longest(job) })
+}
+
+pub type Blame = depth | lean_furnace | lean_surface | rich_furnace | rich_runs | whole_minutes
+
+// What a refusal names, in order, for a job with a transfer coefficient that no schedule can do.
+pub fn lagging_blame(job: Job) -> List<Blame> {
+  var blame = List<Blame>()
+  if not can_be_deep(job) { blame.push(:depth) }
+  if job.surface - job.max_potential > job.tolerance { return blame + [:lean_furnace] }
+  if is_too_lean(job, Schedule { boost: longest(job), diffuse: 0 }) { blame.push(:lean_surface) }
+  if not blame.is_empty() { return blame }
+
+  if job.min_potential - job.surface > job.tolerance { return [:rich_furnace] }
+  deep_runs = leanest_runs(job, times => meets_depth(job, times))
+  if deep_runs.all(times => is_too_rich(job, times)) { [:rich_runs] } else { [:whole_minutes] }
 }

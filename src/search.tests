@@ -1,5 +1,5 @@
 import ./job { Millimeters }
-import ./model { SmallJob, gears }
+import ./model { Blame, SmallJob, gears, lagging_gears }
 import ./erfc { Libm }
 
 test "a batch of gears gets the schedule that trying them all finds" {
@@ -135,4 +135,62 @@ test "so do these, which have each outcome at least ten times" {
   }
 
   for outcome in Outcome.all { expect outcomes.count(other => other == outcome) >= 10 }
+}
+
+fn blame_of(obstacle: Obstacle) -> Blame {
+  match obstacle {
+    :too_shallow(_) => :depth
+    :furnace_too_lean => :lean_furnace
+    :no_time_to_enrich(_) => :lean_surface
+    :furnace_too_rich => :rich_furnace
+    :no_time_to_diffuse(_) => :rich_runs
+    :between_minutes => :whole_minutes
+  }
+}
+
+// Checks a lagging job's schedule, or else its blame, against the model. Returns the blame.
+fn compare_lagging(job: Job) -> List<Blame> {
+  if model.shortest_by_total(job) is some(schedule) {
+    expect shortest(job) == schedule
+    return []
+  }
+
+  blame = obstacles_to(job).map(obstacle => blame_of(obstacle))
+  expect blame == model.lagging_blame(job)
+  blame
+}
+
+test "any lagging job gets the model's schedule, or its blame" (seed: u64) {
+  for job in model.lagging_jobs(seed, each(40, 1800)) { _ = compare_lagging(job) }
+}
+
+test "so does any small job, whatever its transfer coefficient" (small: SmallJob) {
+  _ = compare_lagging(Job { ..small.job(), transfer: each(5e-324, 2e-5, 1.3e-4, 2e-3, 1.7e308) })
+}
+
+test "and these, which have each blame at least ten times" {
+  set_time_limit(120s)
+  var blames = List<Blame>(), schedules = 0
+  for seed in 0..700 {
+    for job in model.lagging_jobs(u64(seed), 120) {
+      blame = compare_lagging(job)
+      blames.extend(blame)
+      if blame.is_empty() { schedules += 1 }
+    }
+  }
+
+  expect schedules >= 100
+  for blame in Blame.all { expect blames.count(other => other == blame) >= 10 }
+}
+
+test "a furnace that's too rich is blamed only if stopping in time would have been enough" {
+  job = Job { ..lagging_gears, min_potential: 1.0 }
+  expect obstacles_to(job) == [:furnace_too_rich]
+  expect obstacles_to(Job { ..job, max_time: 1h }) is [:too_shallow(_)]
+  expect obstacles_to(Job { ..job, case_depth: 0.2 }) == []
+}
+
+test "a huge transfer coefficient gives the schedule of a surface that doesn't lag" {
+  job = Job { ..gears, case_depth: each(0.01, 0.4, 0.8), tolerance: each(0, 0.05) }
+  expect shortest(Job { ..job, transfer: each(1e6, 1e150, 1.7e308) }) == shortest(job)
 }
