@@ -1,6 +1,6 @@
 import system { FakeEnv, FakeLog, FakeStdout }
 import ./erfc { Libm }
-import ./model { SmallJob }
+import ./model { Blame, SmallJob }
 import ./printout
 import ./search
 import ./steel { Steel }
@@ -139,6 +139,7 @@ fn command_line(job: Job) -> List<Text> {
     + " --surface {job.surface} --tolerance {job.tolerance} --margin {job.margin}"
     + " --min-potential {job.min_potential} --max-potential {job.max_potential}"
     + " --max-time {job.max_time.seconds()}s --diffusion {job.diffusion}"
+    + if job.transfer is some(transfer) { " --transfer {transfer}" } else { "" }
   line.words().map(word => Text(word))
 }
 
@@ -205,6 +206,35 @@ test "and when there's no time to diffuse" {
   hurried = Job { ..job, max_time: (search.shortest(job).total() - 1) * 1m }
   expect model.can_be_deep(hurried) and model.can_meet_surface(hurried)
   check_printout(hurried)
+}
+
+test "every figure that's printed for a lagging job is right" (seed: u64) {
+  for job in model.lagging_jobs(seed, each(40, 1800)) { check_printout(job) }
+}
+
+test "and no schedule at all belies its refusal" (seed: u64) {
+  for job in model.lagging_jobs(seed, 40) {
+    if run(job) is (1, text) {
+      printout.check_shortfall(text)
+      printout.check_every_schedule(text, job)
+    }
+  }
+}
+
+test "and both hold for each obstacle to a lagging surface" {
+  hour = Job { ..model.lagging_gears, max_time: 1h, case_depth: 0.2 }
+  (job, blame) = each<(Job, Blame)>(
+    (Job { ..hour, case_depth: 0.8 }, :depth),
+    (Job { ..hour, max_potential: 0.7, case_depth: 0.1 }, :lean_furnace),
+    (Job { ..hour, max_potential: 0.75, case_depth: 0.1 }, :lean_surface),
+    (Job { ..hour, surface: 0.5, min_potential: 1.0 }, :rich_furnace),
+    (Job { ..hour, surface: 0.5, min_potential: 0.4, case_depth: 0.35 }, :rich_runs),
+    (Job { ..hour, tolerance: 0 }, :whole_minutes),
+  )
+
+  expect model.lagging_blame(job) == [blame]
+  check_printout(job)
+  printout.check_every_schedule(run(job).1, job)
 }
 
 test "any refusal shows what its depth falls short of" (small: SmallJob, seed: u64) {

@@ -1,7 +1,7 @@
 import ./erfc { ImpossibleErfc, Libm }
 import ./job { Depth, Margin, RunTime }
-import ./model { SmallJob, gears }
-import ./profile { Diffusion, Level, Percent }
+import ./model { SmallJob, gears, lagging_gears }
+import ./profile { Diffusion, Level, Percent, Transfer }
 import ./search { Blocked }
 import ./steel { Steel }
 
@@ -20,6 +20,11 @@ test "the check refuses times that are too shallow, too rich or too long" {
 test "the check refuses a surface that's too lean" {
   job = Job { ..gears, max_potential: 0.7 }
   expect Plan.checked(job, Schedule { boost: 700, diffuse: 0 }) fails Contradiction {}
+}
+
+test "the check refuses times that are too shallow, too rich or too lean for a lagging surface" {
+  (boost, diffuse) = each((150, 8), (223, 4), (225, 3), (20, 400))
+  expect Plan.checked(lagging_gears, Schedule { boost, diffuse }) fails Contradiction {}
 }
 
 test "the check accepts times that work, though they aren't the shortest" {
@@ -54,6 +59,7 @@ test "any job at all gets a plan or an obstacle" (
   max_time: RunTime,
   diffusion: Diffusion,
   margin: Margin,
+  transfer: Transfer,
 ) {
   // The command line refuses a job unless these three rise.
   rising = targets.sorted()
@@ -72,7 +78,18 @@ test "any job at all gets a plan or an obstacle" (
     margin,
   }
 
-  _ = recommend(job) catch Blocked(_) { return }
+  _ = recommend(Job { ..job, transfer: each(none, transfer) }) catch Blocked(_) { return }
+}
+
+test "so do the gears, at any transfer coefficient and any length of run" {
+  set_time_limit(120s)
+  max_time = each(1m, 12h, 300_000_000h)
+  for exponent in -1074..=1023 by 3 {
+    job = Job { ..gears, max_time, transfer: 1.0.ldexp(exponent) }
+    plan = recommend(job) catch Blocked(_) { continue }
+    schedule = plan.profile.schedule
+    expect model.meets_depth(job, schedule) and model.meets_surface(job, schedule)
+  }
 }
 
 // These take thousands of years, so they end within a float's error of the case carbon. Their
@@ -110,12 +127,13 @@ FaultyLibm is Libm {
 }
 
 test "there's no plan, whichever call of erfc goes wrong" {
+  job = each(gears, lagging_gears)
   var counter = FaultyLibm { bad_call: 0 }
-  with Libm = edit counter { _ = recommend(gears) }
+  with Libm = edit counter { _ = recommend(job) }
   expect counter.calls_made > 100
 
   for bad_call in 1..=counter.calls_made {
-    with Libm = FaultyLibm { bad_call } { expect recommend(gears) fails ImpossibleErfc { .. } }
+    with Libm = FaultyLibm { bad_call } { expect recommend(job) fails ImpossibleErfc { .. } }
   }
 }
 

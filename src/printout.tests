@@ -1,7 +1,7 @@
 // Reads a printout as the heat treater would, and checks each figure on it against her job and the
 // model. It uses none of the program's arithmetic or wording.
 import ./job { Job }
-import ./model
+import ./model { Blame }
 import ./profile { Schedule }
 
 type Printout { lines: List<Text>, at: Size = 0 }
@@ -55,6 +55,7 @@ pub fn check_recommendation(text: Str, job: Job, schedule: Schedule) {
   printout.check_results(job, schedule)
   printout.check_table(job, schedule)
   expect printout.next() == "Simplifying assumptions"
+  expect printout.next().contains("The surface lags") == (job.transfer is not none)
   expect text.ends_with("\nConfirm a new schedule with a test piece.\n")
 }
 
@@ -124,9 +125,14 @@ pub fn check_refusal(text: Str, job: Job) {
   var printout = Printout.of(text)
   expect printout.next() == "No schedule that was tried meets both targets."
 
-  can_be_deep = model.can_be_deep(job)
-  if not can_be_deep { printout.check_depth_obstacle(job) }
-  if can_be_deep or not model.can_meet_surface(job) { printout.check_surface_obstacle(job) }
+  if job.transfer is none {
+    can_be_deep = model.can_be_deep(job)
+    if not can_be_deep { printout.check_depth_obstacle(job) }
+    if can_be_deep or not model.can_meet_surface(job) { printout.check_surface_obstacle(job) }
+  } else {
+    for blame in model.lagging_blame(job) { printout.check_lagging_obstacle(job, blame) }
+  }
+
   expect printout.at == printout.lines.size
 }
 
@@ -141,26 +147,66 @@ fn Printout.check_depth_obstacle(edit self, job: Job) {
   expect boost[3] < model.aimed_depth(job)
 }
 
-fn Printout.check_surface_obstacle(edit self, job: Job) {
+fn Printout.check_surface_heading(edit self, job: Job) {
   expect @next() == ""
   expect @figures("The obstacle is the surface carbon ({wanted_surface}).") == surface_figures(job)
+}
 
-  longest = model.longest(job)
-  if model.splits(longest).first_where(times => model.meets_surface(job, times)) is some(lean) {
-    expect @figures("Boosting at _% and diffusing at _%, every run of up to _ h _ min")
-      == [F64(job.max_potential), model.diffuse_potential(job)] + clock_figures(longest)
-
-    expect @figures("that's deep enough leaves more than _% at or under the surface.")
-      == [F64(job.surface + job.tolerance)]
-
-    run = @figures("With enough diffusing to lower that, _ h _ min reaches only _ mm,")
-    expect run[..2] == clock_figures(longest)
-    expect is_case_depth(job, lean, run[2]) and run[2] < model.aimed_depth(job)
-    expect @figures("short of the case depth ({wanted_depth}).") == depth_figures(job)
+fn Printout.check_surface_obstacle(edit self, job: Job) {
+  @check_surface_heading(job)
+  if model.splits(model.longest(job)).first_where(times => model.meets_surface(job, times))
+      is some(lean) {
+    @check_no_time_to_diffuse(job, lean)
   } else if job.max_potential < job.surface {
     expect @figures("The furnace can't go above _%.") == [F64(job.max_potential)]
   } else {
     expect @figures("The furnace can't go below _%.") == [F64(job.min_potential)]
+  }
+}
+
+fn run_figures(job: Job) -> List<F64> {
+  [F64(job.max_potential), model.diffuse_potential(job)] + clock_figures(model.longest(job))
+}
+
+// `lean` is the longest run, with the least diffusing that isn't too rich.
+fn Printout.check_no_time_to_diffuse(edit self, job: Job, lean: Schedule) {
+  expect @figures("Boosting at _% and diffusing at _%, every run of up to _ h _ min")
+    == run_figures(job)
+
+  expect @figures("that's deep enough leaves more than _% at or under the surface.")
+    == [F64(job.surface + job.tolerance)]
+
+  run = @figures("With enough diffusing to lower that, _ h _ min reaches only _ mm,")
+  expect run[..2] == clock_figures(model.longest(job))
+  expect is_case_depth(job, lean, run[2]) and run[2] < model.aimed_depth(job)
+  expect @figures("short of the case depth ({wanted_depth}).") == depth_figures(job)
+}
+
+fn Printout.check_lagging_obstacle(edit self, job: Job, blame: Blame) {
+  if blame is not :depth { @check_surface_heading(job) }
+
+  longest = model.longest(job)
+  match blame {
+    :depth => @check_depth_obstacle(job)
+    :lean_furnace => expect @figures("The furnace can't go above _%.") == [F64(job.max_potential)]
+    :rich_furnace => expect @figures("The furnace can't go below _%.") == [F64(job.min_potential)]
+    :lean_surface => {
+      boost = @figures("Boosting at _% for all of the _ h _ min brings the surface to only _%.")
+      expect boost[0] == F64(job.max_potential) and boost[1..3] == clock_figures(longest)
+      surface = model.carbon(job, Schedule { boost: longest, diffuse: 0 }, 0.0)
+      expect boost[3] - 5e-7 <= surface < boost[3] + 0.001
+      expect boost[3] < F64(job.surface - job.tolerance)
+    }
+    :rich_runs => {
+      lean = model.splits(longest).first_where(times => not model.is_too_rich(job, times))
+      @check_no_time_to_diffuse(job, lean else panic("the furnace isn't too rich"))
+    }
+    :whole_minutes => {
+      expect @figures("Boosting at _% and diffusing at _%, no run of up to _ h _ min")
+        == run_figures(job)
+
+      expect @next() == "that's deep enough ends on a whole minute within so small a tolerance."
+    }
   }
 }
 
@@ -204,5 +250,19 @@ pub fn check_runs_ruled_out(text: Str, job: Job) {
     // The model diffuses at the wanted surface, so this moves that and keeps the richest allowed.
     other = Job { ..job, surface: diffuse, tolerance: richest - diffuse, max_time }
     expect model.shortest_by_total(other) is none
+  }
+}
+
+// Tries every schedule against what the refusal says of them, without asking which obstacle is due.
+pub fn check_every_schedule(text: Str, job: Job) {
+  for times in model.every_schedule(job) {
+    is_deep = model.meets_depth(job, times)
+    expect not (is_deep and model.meets_surface(job, times))
+    if text.contains("The obstacle is the case depth") { expect not is_deep }
+    if text.contains("deep enough leaves more than") and is_deep {
+      expect model.is_too_rich(job, times)
+    }
+
+    if text.contains("brings the surface to only") { expect model.is_too_lean(job, times) }
   }
 }

@@ -190,6 +190,31 @@ test "a furnace that's too rich is blamed only if stopping in time would have be
   expect obstacles_to(Job { ..job, case_depth: 0.2 }) == []
 }
 
+// A call of the built program's erfc takes about a microsecond.
+test "a run of up to 100 hours takes under half a million calls of erfc, however tight the range" {
+  job = Job {
+    ..gears,
+    case_depth: each(0.2, 0.8, 4),
+    tolerance: each(0, 0.001, 0.05),
+    min_potential: each(0.6, 0.9),
+    max_time: 100h,
+    transfer: each(2e-5, 1.3e-4, 1e-3),
+  }
+
+  var counter = CountingLibm {}
+  with Libm = edit counter { _ = obstacles_to(job) }
+  expect counter.calls_made < 500_000
+}
+
+type CountingLibm { calls_made: Int = 0 }
+
+CountingLibm is Libm {
+  fn erfc(edit self, z: F64) -> F64 {
+    @calls_made += 1
+    z.erfc()
+  }
+}
+
 test "a huge transfer coefficient gives the schedule of a surface that doesn't lag" {
   job = Job { ..gears, case_depth: each(0.01, 0.4, 0.8), tolerance: each(0, 0.05) }
   expect shortest(Job { ..job, transfer: each(1e6, 1e150, 1.7e308) }) == shortest(job)

@@ -25,6 +25,9 @@ expect_exit 0
 diff "$(dirname "$0")/gears.out" out
 diff /dev/null errors
 
+expect_exit 0 --transfer 1.3e-4
+diff "$(dirname "$0")/lagging-gears.out" out
+
 expect_exit 1 --max-time 1h
 expect_text out 'The obstacle is the case depth'
 
@@ -50,3 +53,15 @@ expect_exit 1 --max-time 300000000h --diffusion 5e-324
 # The slowest search: the levels are as close as they can be, so each round gains very little.
 expect_exit 0 --max-time 300000000h --case-depth 3000 --case-carbon 0.201 --surface 0.202 \
   --tolerance 0 --min-potential 0 --max-potential 2.11
+
+# The largest and smallest transfer coefficients, and a long run that only a tiny one needs.
+expect_exit 0 --max-time 300000000h --transfer 1.7e308
+expect_exit 1 --max-time 300000000h --transfer 5e-324
+expect_exit 0 --max-time 300000000h --transfer 1e-8
+
+# With no tolerance, the search tries minute after minute until one lands on the surface carbon.
+expect_exit 0 --max-time 100h --transfer 1.3e-4 --tolerance 0
+
+# The slowest search again, with a surface that lags.
+expect_exit 0 --max-time 300000000h --case-depth 3000 --case-carbon 0.201 --surface 0.202 \
+  --tolerance 0 --min-potential 0 --max-potential 2.11 --transfer 1.3e-4
