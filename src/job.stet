@@ -72,6 +72,7 @@ pub fn Job.aimed_depth(self) -> F64 {
 // near to it as the furnace can hold.
 pub fn Job.conditions(self) -> Conditions {
   claim result.steel == @steel.carbon and result.diffusion == @diffusion
+  claim result.transfer == @transfer
   claim @min_potential <= result.diffuse <= result.boost == @max_potential
   claim if result.diffuse > @surface { result.diffuse == @min_potential }
   claim if result.diffuse < @surface { result.diffuse == @max_potential }

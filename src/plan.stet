@@ -32,13 +32,14 @@ pub type Plan {
     and @rows[0].depth == 0.0
     and @rows[@rows.size - 1].depth >= 2.0 * @case_depth
 
-  // **It fits the furnace,** and is worked out for this steel and this diffusion figure.
+  // **It fits the furnace,** and is worked out for this steel and this shop's figures.
   claim (@profile.schedule.boost + @profile.schedule.diffuse) * 60_000_000 <= @job.max_time.micros()
   claim @job.min_potential <= @profile.conditions.boost <= @job.max_potential
   claim @job.min_potential <= @profile.conditions.diffuse <= @job.max_potential
   claim @profile.conditions == @job.conditions()
   claim @profile.conditions.steel == @job.steel.carbon
     and @profile.conditions.diffusion == @job.diffusion
+    and @profile.conditions.transfer == @job.transfer
 
 // Fails with search.Blocked if no schedule works. Any other failure means that the arithmetic can't
 // be trusted.

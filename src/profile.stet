@@ -145,6 +145,8 @@ const prompt_biot = 1e16
 
 // Lag moves the peak from `prompt_depth` toward the surface. There's no formula for how far.
 fn Profile.lagging_peak_depth(self, transfer: Transfer, prompt_depth: F64) -> F64 {
+  claim if succeeds { is_every_figure_possible() }
+
   if @conditions.biot(transfer, @schedule.diffuse) > prompt_biot { return prompt_depth }
   if not @is_rising(transfer, 0.0) { return 0.0 }
 
@@ -183,6 +185,7 @@ pub fn Profile.case_depth_from(self, start: Reading, level: Carbon) -> F64 {
   require @conditions.steel < level <= start.carbon, start.depth >= 0.0
 
   claim if succeeds { result >= start.depth }
+  claim if succeeds { is_every_figure_possible() }
   claim if succeeds {
     result == start.depth
       or any Profile.read(used, _) returned reading {

@@ -1,6 +1,6 @@
 // Finds the shortest schedule, to the minute, that meets both targets, or what stands in the way.
 import ./job { Job }
-import ./profile { Carbon, Profile, Schedule, is_every_figure_possible }
+import ./profile { Carbon, Percent, Profile, Schedule, is_every_figure_possible }
 
 // The depths are of the case that the longest run allowed would give, in mm.
 pub type Obstacle =
@@ -69,6 +69,38 @@ spec fn is_known_too_rich(job: Job, total: Int, diffuse: Int) -> Bool {
   }
 }
 
+// A schedule that gives at least as much carbon as this one was read, and its surface is too lean.
+spec fn is_known_too_lean(job: Job, total: Int, diffuse: Int) -> Bool {
+  any Profile.read(tried, _) returned reading {
+    tried.conditions == job.conditions()
+      and tried.schedule.boost + tried.schedule.diffuse >= total
+      and tried.schedule.diffuse <= diffuse
+      and reading.depth == 0.0
+      and job.surface - reading.carbon > job.tolerance
+  }
+}
+
+spec fn is_furnace_too_lean(job: Job) -> Bool { job.surface - job.max_potential > job.tolerance }
+spec fn is_furnace_too_rich(job: Job) -> Bool { job.min_potential - job.surface > job.tolerance }
+
+// A run this long doesn't stop in time: one that's no longer, and has no boost, is too rich.
+spec fn is_known_to_overshoot(job: Job, total: Int) -> Bool {
+  job.transfer is not none
+    and is_furnace_too_rich(job)
+    and any Profile.read(tried, _) returned reading {
+      tried.conditions == job.conditions()
+        and tried.schedule.boost == 0
+        and tried.schedule.diffuse <= total
+        and reading.carbon - job.surface > job.tolerance
+    }
+}
+
+// This schedule gives too little carbon for the goal.
+spec fn is_known_short_of(job: Job, goal: Goal, total: Int, diffuse: Int) -> Bool {
+  is_known_too_shallow(job, total, diffuse)
+    or (goal is :depth_and_surface and is_known_too_lean(job, total, diffuse))
+}
+
 // Some schedule that the furnace has time for was read, and is deep enough.
 spec fn is_known_deep_enough(job: Job) -> Bool {
   any Profile.read(tried, _) returned reading {
@@ -79,13 +111,31 @@ spec fn is_known_deep_enough(job: Job) -> Bool {
   }
 }
 
+// Boosting for the whole run was read, and leaves this much carbon at the surface.
+spec fn is_richest_surface(job: Job, carbon: Percent) -> Bool {
+  any Profile.read(tried, _) returned reading {
+    tried.conditions == job.conditions()
+      and tried.schedule.boost == job.max_minutes()
+      and tried.schedule.diffuse == 0
+      and reading.depth == 0.0
+      and reading.carbon == carbon
+  }
+}
+
 // Every schedule that the furnace has time for is ruled out, if it's shorter than `min_total` or
 // diffuses for less than `min_diffuse`.
 pub spec fn is_ruled_out_below(job: Job, min_total: Int, min_diffuse: Int) -> Bool {
+  goal = if job.transfer is none { Goal.depth } else { :depth_and_surface }
+  is_ruled_out_for(job, goal, min_total, min_diffuse)
+}
+
+spec fn is_ruled_out_for(job: Job, goal: Goal, min_total: Int, min_diffuse: Int) -> Bool {
   every total in 0..=job.max_minutes() {
     every diffuse in 0..=total {
       if total < min_total or diffuse < min_diffuse {
-        is_known_too_shallow(job, total, diffuse) or is_known_too_rich(job, total, diffuse)
+        is_known_short_of(job, goal, total, diffuse)
+          or is_known_too_rich(job, total, diffuse)
+          or is_known_to_overshoot(job, total)
       }
     }
   }
@@ -112,8 +162,8 @@ fn least_total(job: Job, goal: Goal, diffuse: Size, at_least: Size) -> Size? {
   claim if succeeds {
     match result {
       some(total) => at_least <= total <= job.max_minutes()
-        and (total == at_least or is_known_too_shallow(job, total - 1, diffuse))
-      none => is_known_too_shallow(job, job.max_minutes(), diffuse)
+        and (total == at_least or is_known_short_of(job, goal, total - 1, diffuse))
+      none => is_known_short_of(job, goal, job.max_minutes(), diffuse)
     }
   }
 
@@ -130,12 +180,16 @@ fn least_diffuse(job: Job, total: Size, at_least: Size) -> Size? {
       and (diffuse == at_least or is_known_too_rich(job, total, diffuse - 1))
   }
 
+  claim if succeeds and result is none { is_known_to_overshoot(job, total) }
+
   least = first_passing(at_least, total, minutes => {
     is_lean_enough(job, profile_of(job, total, minutes))
   })
 
-  // A run that's all diffuse is no richer than the diffuse.
-  if least is none and job.min_potential <= job.richest_surface() { fail Contradiction {} }
+  // A run that's all diffuse is no richer than the diffuse, and only a lagging surface is searched
+  // for when that's too rich.
+  can_overshoot = job.lags() and job.min_potential > job.richest_surface()
+  if least is none and not can_overshoot { fail Contradiction {} }
   least
 }
 
@@ -145,8 +199,8 @@ fn least_diffuse(job: Job, total: Size, at_least: Size) -> Size? {
 fn leapfrog(job: Job, goal: Goal) -> Schedule? {
   claim if succeeds {
     match result {
-      some(found) => is_ruled_out_below(job, found.boost + found.diffuse, found.diffuse)
-      none => is_ruled_out_below(job, job.max_minutes() + 1, 0)
+      some(found) => is_ruled_out_for(job, goal, found.boost + found.diffuse, found.diffuse)
+      none => is_ruled_out_for(job, goal, job.max_minutes() + 1, 0)
     }
   }
 
@@ -154,7 +208,7 @@ fn leapfrog(job: Job, goal: Goal) -> Schedule? {
 
   var total = 0, diffuse = 0
   loop {
-    invariant is_ruled_out_below(job, total, diffuse)
+    invariant is_ruled_out_for(job, goal, total, diffuse)
 
     total = try least_total(job, goal, diffuse, total)
     needed = try least_diffuse(job, total, diffuse)
@@ -172,8 +226,39 @@ pub fn shortest(job: Job) -> Schedule {
 
   // **An obstacle is named just when it is one.**
   claim if fails Blocked { obstacles } {
-    obstacles.has(:furnace_too_lean) == (job.surface - job.max_potential > job.tolerance)
-      and obstacles.has(:furnace_too_rich) == (job.min_potential - job.surface > job.tolerance)
+    obstacles.has(:furnace_too_lean) == is_furnace_too_lean(job)
+  }
+
+  claim if fails Blocked { obstacles } and job.transfer is none {
+    obstacles.has(:furnace_too_rich) == is_furnace_too_rich(job)
+      and not obstacles.any(obstacle => obstacle is :no_time_to_enrich(_) | :between_minutes)
+  }
+
+  // A lagging surface needs time to get rich enough, if the furnace can get it there at all.
+  claim if fails Blocked { obstacles } {
+    every obstacle in obstacles {
+      if obstacle is :no_time_to_enrich(carbon) {
+        is_richest_surface(job, carbon)
+          and job.surface - carbon > job.tolerance
+          and not is_furnace_too_lean(job)
+      }
+    }
+  }
+
+  claim if fails Blocked { obstacles } and job.transfer is not none {
+    obstacles.any(obstacle => obstacle is :furnace_too_lean | :no_time_to_enrich(_))
+      or any Profile.read(_, _) returned reading {
+        is_richest_surface(job, reading.carbon) and job.surface - reading.carbon <= job.tolerance
+      }
+  }
+
+  // It may also stop in time, so a furnace that's too rich is blamed only once that's ruled out.
+  claim if fails Blocked { obstacles }
+      and job.transfer is not none
+      and obstacles.has(:furnace_too_rich) {
+    obstacles.size == 1
+      and is_furnace_too_rich(job)
+      and is_ruled_out_below(job, job.max_minutes() + 1, 0)
   }
 
   claim if fails Blocked { obstacles } {
@@ -186,7 +271,16 @@ pub fn shortest(job: Job) -> Schedule {
 
   claim if fails Blocked { obstacles }
       and obstacles.any(obstacle => obstacle is :no_time_to_diffuse(_)) {
-    obstacles.size == 1 and is_ruled_out_below(job, job.max_minutes() + 1, 0)
+    obstacles.size == 1
+      and not is_furnace_too_rich(job)
+      and is_ruled_out_for(job, :depth, job.max_minutes() + 1, 0)
+  }
+
+  claim if fails Blocked { obstacles } and obstacles.has(:between_minutes) {
+    obstacles.size == 1
+      and not is_furnace_too_rich(job)
+      and is_ruled_out_below(job, job.max_minutes() + 1, 0)
+      and leapfrog(goal: :depth) returned some(_)
   }
 
   claim if succeeds or fails Blocked { .. } { is_every_figure_possible() }
@@ -231,6 +325,8 @@ pub fn shortest(job: Job) -> Schedule {
 
 // Why no schedule works, though a run that's all boost is deep enough and rich enough.
 fn surface_obstacle(job: Job) -> Obstacle {
+  claim if succeeds { is_every_figure_possible() }
+
   if job.min_potential > job.richest_surface() { return :furnace_too_rich }
 
   // If some run is deep enough and isn't too rich, then it's too lean.
