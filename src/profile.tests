@@ -145,6 +145,24 @@ test "a longer boost adds carbon, and turning boost into diffuse takes it away" 
   expect carbon_after(shop, boost, diffuse + 1, depth) <= carbon
 }
 
+// The proof that a furnace that's too rich can't stop in time rests on this too.
+test "a longer run with no boost adds carbon" (
+  conditions: Conditions,
+  diffuse: Minutes,
+  microns: Microns,
+) {
+  if conditions.diffuse <= conditions.steel { return }  // Such a furnace isn't too rich.
+
+  shop = Conditions {
+    ..conditions,
+    diffusion: each(5e-6, 1e-4),
+    transfer: each(1e-5, 1.3e-4, 1e-2),
+  }
+
+  depth = F64(microns) / 1000.0
+  expect carbon_after(shop, 0, diffuse + 1, depth) >= carbon_after(shop, 0, diffuse, depth)
+}
+
 test "the case ends where carbon falls below the level" {
   profile = after(each(1, 600), each(0, 1, 600))
   depth = profile.case_depth(0.4)
