@@ -21,13 +21,16 @@ Carbon is in percent by weight, and depths are in mm. `--diffusion` is the diffu
 | `--case-carbon` | 0.4 | The case ends where carbon falls below this. |
 | `--tolerance` | 0.05 | The surface may be this far from `--surface`, and nothing under it may be richer than that allows. |
 | `--margin` | 5 | It aims this many percent deeper. 5 keeps the depth if the diffusion figure is 10% too high. |
+| `--transfer` | none | The shop's carbon transfer coefficient in mm/s, such as `1.3e-4`. With it, the surface lags behind the furnace, and the gears take [3 h 48 min](test/lagging-gears.out). |
 
 It exits with 0 for a schedule or the help, 1 for an obstacle, 2 for a mistake in the options, 3 if the arithmetic can't be trusted, and 4 if the output couldn't be written. It also exits with 2 if main.foreign is missing, and with 101 if the C library crashes.
 
 ## How it works
 The boost is at the furnace's highest potential. The diffuse is at the wanted surface carbon, or as near as the furnace can hold. Only the times are searched, and either may be zero. Each change of potential adds one error function curve (src/profile.stet). src/search.stet proposes the times, and src/plan.stet checks them. C supplies only `erfc`, from a sandbox.
 
-The model's surface follows the furnace at once, which makes short stages look better than they are. Confirm a new schedule with a test piece.
+Without `--transfer`, the model's surface follows the furnace at once, which makes short stages look better than they are. With it, each curve is lowered by the lag, and the surface carbon is the steel's own at the end of the run. So a thin case may run on until its surface is rich enough, and a furnace that's too rich may do the job by stopping in time. NOTES.md has the formula, and the order in which obstacles are blamed. Confirm a new schedule with a test piece.
+
+An ordinary job takes well under a second. A lagging one can take minutes if it allows a run of many years and has its case carbon within a few thousandths of the richest surface allowed.
 
 ## What's proved, and what's tested
 The proofs are about the carbon that the program calculates. That the calculation is right, and that a sensible job gets an answer at all, are only tested.
@@ -40,21 +43,25 @@ It's proved that no schedule is printed without these checks:
 
 And that neither a schedule nor an obstacle is printed without these:
 - Every carbon figure, even for times that were dropped, is between the lowest and the highest of the steel and the two potentials.
-- Every answer from `erfc` is from 0 to 1, and passed a test against two curves that enclose the true function. That answer is the one that's used. The curves are only tested, and a wrong answer between them can go unnoticed.
+- Every answer from `erfc` is from 0 to 1, and passed a test against two curves that enclose the true function. That answer is the one that's used. The curves are only tested, and a wrong answer between them can go unnoticed. Where a lagging curve needs erfc of 25 or more, it uses a continued fraction and not C, and that's only tested.
 
 ### Proved
 | What's proved | Where the proof stops |
 |-|-|
-| Each shorter schedule, and each as short with a longer boost, was ruled out: either one that gives at least as much carbon was too shallow, or one that gives at most as much was too rich. | It takes for granted that a longer boost adds carbon, and that turning boost into diffuse takes it away. |
-| In a refusal, the case depth is blamed just when boosting for the whole run falls short of it plus the margin, and the furnace just when it can't get within the surface's tolerance. Lack of time to diffuse is blamed only if neither is, and every schedule was ruled out. | It takes the same for granted, and covers no other potentials. The wording is only tested. |
+| Each shorter schedule, and each as short with a longer boost, was ruled out: one that gives at least as much carbon was too shallow or left a lagging surface too lean, or else one that gives at most as much was too rich. | It takes for granted that a longer boost adds carbon, that turning boost into diffuse takes it away, and that a longer run with no boost adds it. |
+| In a refusal, the case depth is blamed just when boosting for the whole run falls short of it plus the margin, and the highest potential just when it's below the surface's range. Without `--transfer`, so is the lowest just when it's above that range. Lack of time to diffuse is blamed only if nothing else is, and every schedule was ruled out as too shallow or too rich. | It takes the same for granted, and covers no other potentials. The wording, and the order of two obstacles, are only tested. |
+| With `--transfer`, a lean surface is blamed just when the highest potential isn't, and boosting for the whole run leaves it below its range. The figure is that run's. The lowest potential or whole minutes are blamed only if nothing else is, and every schedule was ruled out. It's the lowest potential just when that's above the range. | That whole minutes are blamed only when some run is deep enough and not too rich rests on a second search, whose find is only tested. So is rounding the figure down. |
+| The schedule is worked out for your steel, diffusion figure and transfer coefficient. | That the curves use them rightly is only tested. |
 | The printout begins with your steel's carbon and the checked times and potentials. The boost is at the furnace's highest potential, and the diffuse is as near to the wanted surface as the furnace can hold. | How a time or a percentage is written is only tested. |
 | The margin's depth is the wanted depth plus the margin, and a schedule's case depth is at least that. Case depths, an obstacle's too, are worked out at your case carbon. | That one is the very end of the case, and rounding it down to print it, are only tested. |
 | The table's rows are readings of the recommended schedule, from the surface to at least twice the case depth. | Their spacing, their marks and how they're printed are only tested. |
 | Exit code 0 means that the help was asked for, or that the plan for the job that was read is all that was printed. 1 means the same of its obstacles. Whatever the code, nothing else is written to standard output for a job. It's 4 just when writing failed. The program's own 2 means that no job could be read, and 3 that planning failed. | Reading the options is only tested, and so is that each such failure gets its code. |
 
 ### Tested
-- The sum of curves, against a textbook's example and a simulation of the steel, and that carbon rises with boost and falls with diffuse.
+- The sum of curves, against a textbook's example and a simulation of the steel, with and without lag, and that carbon rises with boost and falls with diffuse, and with a longer run that has no boost.
 - The schedule and the blamed target, against a slow planner (src/model.tests). It tries every schedule for runs of up to 40 minutes, and every total for runs of 2 to 30 hours, at diffusion figures from 5e-6 to 1e-4. The gears are also scaled far beyond those.
+- The same with a transfer coefficient, on runs of up to 30 hours. For runs of up to 40 minutes, every schedule is also tried against what a refusal says.
+- That transfer coefficients from the smallest float to the largest get a schedule or an obstacle, on runs of up to 300 million hours, and that a huge one gives the schedule with no lag.
 - Every figure and mark that's printed for such jobs, which is read back and compared with that planner's (src/printout.tests).
 - That a refusal shows what its depth falls short of, and that its wording covers only the runs that were tried, since a longer one or another diffuse potential may work.
 - The options' limits, and each sample grade against the carbon that its name says.
