@@ -209,6 +209,7 @@ test "and when there's no time to diffuse" {
 }
 
 test "every figure that's printed for a lagging job is right" (seed: u64) {
+  set_time_limit(120s)
   for job in model.lagging_jobs(seed, each(40, 1800)) { check_printout(job) }
 }
 

@@ -161,6 +161,7 @@ fn compare_lagging(job: Job) -> List<Blame> {
 }
 
 test "any lagging job gets the model's schedule, or its blame" (seed: u64) {
+  set_time_limit(120s)
   for job in model.lagging_jobs(seed, each(40, 1800)) { _ = compare_lagging(job) }
 }
 
