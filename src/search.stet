@@ -320,7 +320,13 @@ pub fn shortest(job: Job) -> Schedule {
 
   if not obstacles.is_empty() { fail Blocked { obstacles } }
 
-  leapfrog(job, goal_of(job)) else fail Blocked { obstacles: [surface_obstacle(job)] }
+  leapfrog(job, goal_of(job)) else {
+    obstacle = surface_obstacle(job)
+
+    // Each of these obstacles rests on this. Without the step, its proof takes over a minute.
+    prove is_ruled_out_below(job, longest + 1, 0)
+    fail Blocked { obstacles: [obstacle] }
+  }
 }
 
 // Why no schedule works, though a run that's all boost is deep enough and rich enough.
