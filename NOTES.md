@@ -1,7 +1,7 @@
 # Notes
 
 ## Open questions
-- **Is a lean furnace an obstacle to a surface that starts in its range?** With a transfer coefficient, the surface is blamed whenever the highest potential is below the range, as the ticket says. If the tolerance takes in the steel's own carbon, a short run would leave the surface in range all the same. Such a furnace makes no case, so the case depth is always blamed too.
+None.
 
 ## Rules that must always hold
 1. The times that I'm given reach my case depth.
@@ -14,6 +14,8 @@
 8. With a transfer coefficient, my times meet both targets in steel that lags that much, and no shorter schedule that can be tried would.
 9. If I get no times, every sentence of the refusal is true of my job.
 10. No transfer coefficient, however large or small, and no length of run, takes carbon out of its bounds or leaves me with neither a schedule nor an obstacle.
+11. Each time that I'm told to set is a whole number of my steps.
+12. Every figure under those times is for that very run.
 
 ## Other rules
 - The diffusion figure is carbon's diffusion coefficient in mm²/s. Any finite figure above 0 is accepted, with no check on its size.
@@ -25,6 +27,7 @@
 - The margin is part of the depth target. A job that fits only without it is refused, and the depth that it would reach is shown.
 - A refusal that shows a depth also shows the case depth and margin that it falls short of. One for lack of time to diffuse gives the potentials and the longest run that were tried.
 - Without a transfer coefficient, if boosting alone is deep enough but there's no time to diffuse, the obstacle is the surface carbon. If each target is out of reach by itself, both are named.
+- A highest potential below the surface's range is always an obstacle, even if the steel's own carbon is in that range.
 - A carbon level is from 0 to 2.11%, the most that austenite dissolves, in steps of 0.001. So 80 typed for 0.80 is refused.
 - The steel's carbon has to be below the case carbon, and that has to be below the surface carbon.
 - The case depth is given in steps of 0.001 mm, the margin is a whole number from 0 to 100, and the longest run is at least a minute. Its odd seconds go unused.
@@ -44,5 +47,11 @@
 
   3. The lowest potential is above the range.
   4. Every run that's deep enough is too rich at or under the surface. The depth that's shown is the longest run's, with the least diffusing that isn't too rich.
-  5. Whole minutes step over the range.
+  5. Whole minutes, or whole steps, pass over the range.
 - An ordinary job, with a run of up to 100 hours, is answered within about a second.
+
+### With a step
+- `--step TIME` is a whole number of minutes, from 1 up to the longest run, however it's written, so `120s` is `2m`. Anything else is a mistake in the options. It's `1m` if it's left out.
+- Only schedules whose boost and diffuse are each a whole number of steps are tried, and the shortest that works is recommended. That isn't always the times to the minute rounded up, which may be too rich or longer than is needed.
+- What's left of the longest run after its last whole step goes unused. A refusal gives the longest run that can be set, and its figures are for runs in whole steps.
+- With a step of over a minute, a refusal that speaks of "every run" or "no run" gives the step, since a run between the steps may work.
