@@ -6,6 +6,7 @@ import ./steel { Steel }
 pub type Millimeters = Decimal(3)
 pub type Depth = Millimeters where it > 0, "has to be above 0"
 pub type RunTime = Duration where it >= 1m, "has to be at least 1m"
+pub type Step = RunTime where it.micros() % 60_000_000 == 0, "has to be a whole number of minutes"
 pub type Margin = Int where 0 <= it <= 100, "has to be from 0 to 100"
 
 // Finds the shortest boost and diffuse times for a case depth and a surface carbon.
@@ -19,6 +20,7 @@ pub data Job {
   min_potential: Level,      // the furnace's lowest carbon potential
   max_potential: Level,      // its highest
   max_time: RunTime,         // the longest run, such as 12h or 7h30m
+  step: Step = 1m,           // the steps that the furnace's times are set in, such as 5m or 1h
   diffusion: Diffusion,      // carbon's diffusion coefficient in mm²/s, such as 2.5e-5
   // carbon's transfer coefficient in mm/s, such as 1.3e-4, if the surface lags
   transfer: Transfer? = none,
@@ -26,7 +28,8 @@ pub data Job {
 }
   where steel.carbon < case_carbon, "--steel has to be below --case-carbon, or the case has no end",
     case_carbon < surface, "--surface has to be above --case-carbon",
-    min_potential <= max_potential, "--min-potential is above --max-potential"
+    min_potential <= max_potential, "--min-potential is above --max-potential",
+    step <= max_time, "--step is longer than --max-time"
 
 pub Job is cli.Cli {
   steel as "--steel STEEL",
@@ -37,6 +40,7 @@ pub Job is cli.Cli {
   min_potential as "--min-potential PERCENT",
   max_potential as "--max-potential PERCENT",
   max_time as "--max-time TIME",
+  step as "--step TIME",
   diffusion as "--diffusion D",
   transfer as "--transfer B",
   margin as "--margin PERCENT"
@@ -48,10 +52,22 @@ pub fn Job.richest_surface(self) -> Percent { @surface + @tolerance }
 // Whether the surface lags behind the furnace.
 pub fn Job.lags(self) -> Bool { @transfer is not none }
 
-pub fn Job.max_minutes(self) -> Size {
-  claim result * 60_000_000 <= @max_time.micros() < (result + 1) * 60_000_000
+pub fn Job.step_minutes(self) -> Size {
+  claim result >= 1 and result * 60_000_000 == @step.micros()
 
-  @max_time / 1m
+  @step / 1m
+}
+
+// Whether the furnace can be set to this time.
+pub fn Job.is_whole_steps(self, minutes: Int) -> Bool { minutes % @step_minutes() == 0 }
+
+// The longest run that the furnace can be set to.
+pub fn Job.max_minutes(self) -> Size {
+  claim @is_whole_steps(result)
+  claim result * 60_000_000 <= @max_time.micros() < result * 60_000_000 + @step.micros()
+
+  minutes = @max_time / 1m
+  minutes - minutes % @step_minutes()
 }
 
 // The case depth in mm. It goes by the microns, since proofs know nothing of F64(a Decimal).

@@ -16,7 +16,7 @@ const gears_report: [u8] = embed "../test/gears.out"
 fn gears_with(changes: Str) -> List<Text> { "{gears} {changes}".words().map(word => Text(word)) }
 
 test "the gears get times, a table and the assumptions" {
-  Env.arguments = gears_with(each("", "--steel 8620"))
+  Env.arguments = gears_with(each("", "--steel 8620", "--steel 8620 --step 1m"))
   expect main() == 0 and Stdout.out == gears_report and Log.lines.is_empty()
 }
 
@@ -35,6 +35,31 @@ test "with a transfer coefficient, the times and figures are those of a lagging 
 
   Env.arguments = gears_with("--steel 8620 --transfer 1.3e-4 {changes}")
   expect main() == 0 and Stdout.out == expected and Log.lines.is_empty()
+}
+
+const stepped_gears_report: [u8] = embed "../test/stepped-gears.out"
+const stepped_lagging_report: [u8] = embed "../test/stepped-lagging-gears.out"
+const stepped_thin_case_report: [u8] = embed "../test/stepped-thin-case.out"
+
+test "with a step, the times are whole steps, and the figures are for those times" {
+  (changes, expected) = each(
+    ("--step 5m", stepped_gears_report),
+    ("--step 300s", stepped_gears_report),
+    ("--transfer 1.3e-4 --step 5m", stepped_lagging_report),
+    ("--case-depth 0.2 --transfer 1.3e-4 --step 15m", stepped_thin_case_report),
+  )
+
+  Env.arguments = gears_with("--steel 8620 {changes}")
+  expect main() == 0 and Stdout.out == expected and Log.lines.is_empty()
+}
+
+test "a refusal is for the longest run that's whole steps" {
+  Env.arguments = gears_with("--steel 8620 --max-time {each("2h", "2h14m59s")} --step 15m")
+  expect main() == 1
+  expect Stdout.out
+    == "No schedule that was tried meets both targets.\n"
+      + "\nThe obstacle is the case depth (0.800 mm to 0.40% carbon, plus a 5% margin).\n"
+      + "Boosting at 1.10% for all of the 2 h 00 min reaches only 0.732 mm.\n"
 }
 
 test "a stage that isn't needed is shown as none" {
@@ -263,6 +288,15 @@ test "a job that makes no sense is refused, and the option is named" {
     ("--min-potential", "1.2"),
     ("--max-potential", "2.12"),
     ("--max-time", "59s"),
+    ("--step", "90s"),
+    ("--step", "1m1ms"),
+    ("--step", "30s"),
+    ("--step", "0m"),
+    ("--step", "-5m"),
+    ("--step", "5"),
+    ("--step", "soon"),
+    ("--step", "12h1m"),
+    ("--step", "13h"),
     ("--diffusion", "0"),
     ("--diffusion", "nan"),
     ("--diffusion", "1e999"),
@@ -294,6 +328,12 @@ test "the help gives the transfer coefficient's unit and an example" {
   Env.arguments = ["--help"]
   expect main() == 0 and Stdout.out.contains("--transfer B")
   expect Stdout.out.contains("transfer coefficient in mm/s, such as 1.3e-4")
+}
+
+test "the help gives an example of a step" {
+  Env.arguments = ["--help"]
+  expect main() == 0 and Stdout.out.contains("--step TIME")
+  expect Stdout.out.contains("such as 5m or 1h")
 }
 
 test "output that's lost gives exit code 4, whatever it was" {

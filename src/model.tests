@@ -119,7 +119,13 @@ pub fn lagging_jobs(seed: u64, max_minutes: Int) -> List<Job> {
   if max_time < 1m { [job] } else { [job, Job { ..job, max_time }] }
 }
 
-pub fn longest(job: Job) -> Int { job.max_time.seconds() / 60 }
+pub fn step_of(job: Job) -> Int { job.step.seconds() / 60 }
+pub fn longest(job: Job) -> Int { job.max_time.round_down(job.step).seconds() / 60 }
+
+// The times that the furnace can be set to, in minutes, from none up to the longest.
+fn settings(job: Job) -> List<Size> {
+  List.filled_by(longest(job) / step_of(job) + 1, steps => steps * step_of(job))
+}
 
 // The program works to a millionth of a percent.
 const rounding = 5e-7
@@ -212,13 +218,15 @@ pub fn is_too_rich(job: Job, schedule: Schedule) -> Bool {
 // Shortest first, and of those that are equally short, longest boost first.
 pub fn every_schedule(job: Job) -> List<Schedule> {
   var schedules = List<Schedule>()
-  for total in 1..=longest(job) { schedules.extend(splits(total)) }
+  for total in settings(job)[1..] { schedules.extend(splits(job, total)) }
   schedules
 }
 
 // The schedules of `total` minutes, longest boost first.
-pub fn splits(total: Size) -> List<Schedule> {
-  List.filled_by(total + 1, diffuse => Schedule { boost: total - diffuse, diffuse })
+pub fn splits(job: Job, total: Size) -> List<Schedule> {
+  settings(job)
+    .filter(diffuse => diffuse <= total)
+    .map(diffuse => Schedule { boost: total - diffuse, diffuse })
 }
 
 pub fn shortest(job: Job) -> Schedule? {
@@ -230,20 +238,22 @@ pub fn shortest(job: Job) -> Schedule? {
 pub fn shortest_by_total(job: Job) -> Schedule? {
   enough = leanest_runs(job, times => meets_depth(job, times) and not is_too_lean(job, times))
   first = try enough.first_where(times => meets_surface(job, times))
-  splits(first.boost + first.diffuse).first_where(times => meets_surface(job, times))
+  splits(job, first.boost + first.diffuse).first_where(times => meets_surface(job, times))
 }
 
 // For each total in turn, the schedule with the most diffuse that still has enough carbon.
 fn leanest_runs(job: Job, has_enough: fn(Schedule) -> Bool) -> List<Schedule> {
-  all_minutes = List.filled_by(longest(job) + 1, minutes => minutes)
+  times = settings(job)
   var runs = List<Schedule>()
-  for total in 1..=longest(job) {
-    too_much = all_minutes[..total + 1].partition_point(diffuse => {
+  for steps in 1..times.size {
+    total = times[steps]
+    too_much = times[..steps + 1].partition_point(diffuse => {
       has_enough(Schedule { boost: total - diffuse, diffuse })
     })
 
     if too_much > 0 {
-      runs.push(Schedule { boost: total - too_much + 1, diffuse: too_much - 1 })
+      diffuse = times[too_much - 1]
+      runs.push(Schedule { boost: total - diffuse, diffuse })
     }
   }
 
@@ -259,7 +269,9 @@ test "and so it does when the surface lags" (seed: u64) {
 }
 
 // Whether some schedule would meet the one target, if the other didn't matter.
-pub fn can_be_deep(job: Job) -> Bool { splits(longest(job)).any(times => meets_depth(job, times)) }
+pub fn can_be_deep(job: Job) -> Bool {
+  splits(job, longest(job)).any(times => meets_depth(job, times))
+}
 
 pub fn can_meet_surface(job: Job) -> Bool {
   meets_surface(job, Schedule { boost: 0, diffuse: longest(job) })

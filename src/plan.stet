@@ -32,6 +32,10 @@ pub type Plan {
     and @rows[0].depth == 0.0
     and @rows[@rows.size - 1].depth >= 2.0 * @case_depth
 
+  // **Each stage lasts a whole number of steps.**
+  claim (@profile.schedule.boost * 60_000_000) % @job.step.micros() == 0
+  claim (@profile.schedule.diffuse * 60_000_000) % @job.step.micros() == 0
+
   // **It fits the furnace,** and is worked out for this steel and this shop's figures.
   claim (@profile.schedule.boost + @profile.schedule.diffuse) * 60_000_000 <= @job.max_time.micros()
   claim @job.min_potential <= @profile.conditions.boost <= @job.max_potential
@@ -97,6 +101,8 @@ fn Plan.checked(job: Job, schedule: Schedule) -> Plan {
   if surface.carbon < job.leanest_surface() { fail Contradiction {} }
   if max(surface.carbon, peak.carbon) > job.richest_surface() { fail Contradiction {} }
   if schedule.total() > job.max_minutes() { fail Contradiction {} }
+  if not job.is_whole_steps(schedule.boost) { fail Contradiction {} }
+  if not job.is_whole_steps(schedule.diffuse) { fail Contradiction {} }
 
   case_depth = profile.case_depth_from(aimed, job.case_carbon)
   rows = table_rows(profile, case_depth)

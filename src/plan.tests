@@ -27,6 +27,13 @@ test "the check refuses times that are too shallow, too rich or too lean for a l
   expect Plan.checked(lagging_gears, Schedule { boost, diffuse }) fails Contradiction {}
 }
 
+test "the check refuses times that work, but aren't whole steps" {
+  (boost, diffuse) = each((150, 8), (152, 10), (151, 9))
+  schedule = Schedule { boost, diffuse }
+  expect Plan.checked(gears, schedule).profile.schedule == schedule
+  expect Plan.checked(Job { ..gears, step: 5m }, schedule) fails Contradiction {}
+}
+
 test "the check accepts times that work, though they aren't the shortest" {
   expect Plan.checked(gears, Schedule { boost: 600, diffuse: 120 }).case_depth > 1.5
 }

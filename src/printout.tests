@@ -154,7 +154,7 @@ fn Printout.check_surface_heading(edit self, job: Job) {
 
 fn Printout.check_surface_obstacle(edit self, job: Job) {
   @check_surface_heading(job)
-  if model.splits(model.longest(job)).first_where(times => model.meets_surface(job, times))
+  if model.splits(job, model.longest(job)).first_where(times => model.meets_surface(job, times))
       is some(lean) {
     @check_no_time_to_diffuse(job, lean)
   } else if job.max_potential < job.surface {
@@ -198,7 +198,7 @@ fn Printout.check_lagging_obstacle(edit self, job: Job, blame: Blame) {
       expect boost[3] < F64(job.surface - job.tolerance)
     }
     :rich_runs => {
-      lean = model.splits(longest).first_where(times => not model.is_too_rich(job, times))
+      lean = model.splits(job, longest).first_where(times => not model.is_too_rich(job, times))
       @check_no_time_to_diffuse(job, lean else panic("the furnace isn't too rich"))
     }
     :whole_minutes => {

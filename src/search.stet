@@ -1,4 +1,4 @@
-// Finds the shortest schedule, to the minute, that meets both targets, or what stands in the way.
+// Finds the shortest schedule, in whole steps, that meets both targets, or what stands in the way.
 import ./job { Job }
 import ./profile { Carbon, Percent, Profile, Schedule, is_every_figure_possible }
 
@@ -122,7 +122,7 @@ spec fn is_richest_surface(job: Job, carbon: Percent) -> Bool {
   }
 }
 
-// Every schedule that the furnace has time for is ruled out, if it's shorter than `min_total` or
+// Every schedule that the furnace can be set to is ruled out, if it's shorter than `min_total` or
 // diffuses for less than `min_diffuse`.
 pub spec fn is_ruled_out_below(job: Job, min_total: Int, min_diffuse: Int) -> Bool {
   goal = if job.transfer is none { Goal.depth } else { :depth_and_surface }
@@ -132,7 +132,9 @@ pub spec fn is_ruled_out_below(job: Job, min_total: Int, min_diffuse: Int) -> Bo
 spec fn is_ruled_out_for(job: Job, goal: Goal, min_total: Int, min_diffuse: Int) -> Bool {
   every total in 0..=job.max_minutes() {
     every diffuse in 0..=total {
-      if total < min_total or diffuse < min_diffuse {
+      if job.is_whole_steps(total)
+          and job.is_whole_steps(diffuse)
+          and (total < min_total or diffuse < min_diffuse) {
         is_known_short_of(job, goal, total, diffuse)
           or is_known_too_rich(job, total, diffuse)
           or is_known_to_overshoot(job, total)
@@ -141,17 +143,18 @@ spec fn is_ruled_out_for(job: Job, goal: Goal, min_total: Int, min_diffuse: Int)
   }
 }
 
-// The first number in low..=high that passes, given that all those after it pass too.
-fn first_passing<E>(low: Size, high: Size, passes: fn(Size) -> Bool fails E) -> Size? {
-  require low <= high
+// The first time in low..=high that's whole steps and passes, given that all those after it do too.
+fn first_passing<E>(job: Job, low: Size, high: Size, passes: fn(Size) -> Bool fails E) -> Size? {
+  require low <= high, job.is_whole_steps(low), job.is_whole_steps(high)
 
-  claim if succeeds and result is some(found) { low <= found <= high }
+  claim if succeeds and result is some(found) { low <= found <= high and job.is_whole_steps(found) }
 
   if not passes(high) { return none }
+  step = job.step_minutes()
   var first = low, last = high
   while first < last {
-    middle = (first + last) / 2
-    if passes(middle) { last = middle } else { first = middle + 1 }
+    middle = first + (last - first) / step / 2 * step
+    if passes(middle) { last = middle } else { first = middle + step }
   }
 
   last
@@ -162,12 +165,13 @@ fn least_total(job: Job, goal: Goal, diffuse: Size, at_least: Size) -> Size? {
   claim if succeeds {
     match result {
       some(total) => at_least <= total <= job.max_minutes()
-        and (total == at_least or is_known_short_of(job, goal, total - 1, diffuse))
+        and job.is_whole_steps(total)
+        and (total == at_least or is_known_short_of(job, goal, total - job.step_minutes(), diffuse))
       none => is_known_short_of(job, goal, job.max_minutes(), diffuse)
     }
   }
 
-  first_passing(at_least, job.max_minutes(), minutes => {
+  first_passing(job, at_least, job.max_minutes(), minutes => {
     profile = profile_of(job, minutes, diffuse)
     is_deep_enough(job, profile) and (goal is :depth or is_rich_enough(job, profile))
   })
@@ -177,12 +181,13 @@ fn least_total(job: Job, goal: Goal, diffuse: Size, at_least: Size) -> Size? {
 fn least_diffuse(job: Job, total: Size, at_least: Size) -> Size? {
   claim if succeeds and result is some(diffuse) {
     at_least <= diffuse <= total
-      and (diffuse == at_least or is_known_too_rich(job, total, diffuse - 1))
+      and job.is_whole_steps(diffuse)
+      and (diffuse == at_least or is_known_too_rich(job, total, diffuse - job.step_minutes()))
   }
 
   claim if succeeds and result is none { is_known_to_overshoot(job, total) }
 
-  least = first_passing(at_least, total, minutes => {
+  least = first_passing(job, at_least, total, minutes => {
     is_lean_enough(job, profile_of(job, total, minutes))
   })
 

@@ -41,6 +41,11 @@ test "a schedule may take all of the time allowed, and no more" {
   expect shortest(Job { ..gears, max_time: schedule.total() * 1m - 1s }) fails Blocked { .. }
 }
 
+test "in steps, the gears get the schedule that trying them all finds" {
+  job = Job { ..gears, step: each(2m, 5m, 7m, 15m, 1h, 12h), transfer: each(none, 4e-4) }
+  expect model.shortest(job) == shortest(job)
+}
+
 test "allowing a thousand years changes nothing, and takes few more tries" {
   expect shortest(Job { ..gears, max_time: 8_766_000h }) == shortest(gears)
   expect Libm.erfc.calls.size < 2000
