@@ -159,6 +159,36 @@ test "a refusal doesn't rule out runs at a potential that it never tried" {
   expect Stdout.out.contains("  Richest point   0.650%")
 }
 
+test "nor does it rule out runs between the steps" {
+  (job, step, expected) = each(
+    (
+      "--max-time 2h10m --max-potential 1.4",
+      "1h5m",
+      "\nThe obstacle is the surface carbon (0.80%, give or take 0.05%).\n"
+        + "Boosting at 1.40% and diffusing at 0.80%, in steps of 1 h 05 min,"
+        + " every run of up to 2 h 10 min\n"
+        + "that's deep enough leaves more than 0.85% at or under the surface.\n"
+        + "With enough diffusing to lower that, 2 h 10 min reaches only 0.796 mm,\n"
+        + "short of the case depth (0.800 mm to 0.40% carbon, plus a 5% margin).\n",
+    ),
+    (
+      "--transfer 1.3e-4 --case-depth 0.2 --max-time 1h10m --tolerance 0.01",
+      "20m",
+      "\nThe obstacle is the surface carbon (0.80%, give or take 0.01%).\n"
+        + "Boosting at 1.10% and diffusing at 0.80%, in steps of 0 h 20 min,"
+        + " no run of up to 1 h 00 min\n"
+        + "that's deep enough ends on a whole step within so small a tolerance.\n",
+    ),
+  )
+
+  Env.arguments = gears_with("{job} --step {step}")
+  expect main() == 1 and Stdout.out == "No schedule that was tried meets both targets.\n{expected}"
+
+  // To the minute, the same job can be done.
+  Env.arguments = gears_with(job)
+  expect main() == 0
+}
+
 fn command_line(job: Job) -> List<Text> {
   line = "--steel {job.steel} --case-depth {job.case_depth} --case-carbon {job.case_carbon}"
     + " --surface {job.surface} --tolerance {job.tolerance} --margin {job.margin}"

@@ -123,14 +123,13 @@ fn target(job: Job, obstacle: Obstacle) -> Text {
         | :furnace_too_rich
         | :no_time_to_diffuse(_)
         | :no_time_to_enrich(_)
-        | :between_minutes => {
+        | :between_steps => {
       "the surface carbon ({wanted_surface(job)})"
     }
   }
 }
 
 fn explanation(job: Job, obstacle: Obstacle) -> Text {
-  conditions = job.conditions()
   longest = clock(job.max_minutes())
   match obstacle {
     :too_shallow(depth) => {
@@ -139,7 +138,7 @@ fn explanation(job: Job, obstacle: Obstacle) -> Text {
     :furnace_too_lean => "The furnace can't go above {level(job.max_potential)}."
     :furnace_too_rich => "The furnace can't go below {level(job.min_potential)}."
     :no_time_to_diffuse(depth) => """
-      Boosting at {level(conditions.boost)} and diffusing at {level(conditions.diffuse)}, every run of up to {longest}
+      {runs_tried(job)}, every run of up to {longest}
       that's deep enough leaves more than {level(job.richest_surface())} at or under the surface.
       With enough diffusing to lower that, {longest} reaches only {reached(depth)},
       short of the case depth ({wanted_depth(job)}).
@@ -148,11 +147,21 @@ fn explanation(job: Job, obstacle: Obstacle) -> Text {
       "Boosting at {level(job.max_potential)} for all of the {longest}"
         + " brings the surface to only {carbon_reached(surface)}."
     }
-    :between_minutes => """
-      Boosting at {level(conditions.boost)} and diffusing at {level(conditions.diffuse)}, no run of up to {longest}
-      that's deep enough ends on a whole minute within so small a tolerance.
+    :between_steps => {
+      unit = if job.step == 1m { "minute" } else { "step" }
       """
+        {runs_tried(job)}, no run of up to {longest}
+        that's deep enough ends on a whole {unit} within so small a tolerance.
+        """
+    }
   }
+}
+
+// A run at other potentials, or one between the steps, may work where these don't.
+fn runs_tried(job: Job) -> Text {
+  conditions = job.conditions()
+  steps = if job.step == 1m { "" } else { ", in steps of {clock(job.step_minutes())}" }
+  "Boosting at {level(conditions.boost)} and diffusing at {level(conditions.diffuse)}{steps}"
 }
 
 fn wanted_depth(job: Job) -> Text {

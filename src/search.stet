@@ -9,7 +9,7 @@ pub type Obstacle =
   | furnace_too_rich           // Its lowest potential is above that range.
   | no_time_to_diffuse(F64)    // Every run that's deep enough is too rich. This one is lean enough.
   | no_time_to_enrich(Carbon)  // Even a run that's all boost leaves a lagging surface this lean.
-  | between_minutes            // Whole minutes step over the range of a lagging surface.
+  | between_steps              // Whole steps pass over the range of a lagging surface.
 
 pub data Blocked { obstacles: List<Obstacle> } where not obstacles.is_empty()
 
@@ -236,7 +236,7 @@ pub fn shortest(job: Job) -> Schedule {
 
   claim if fails Blocked { obstacles } and job.transfer is none {
     obstacles.has(:furnace_too_rich) == is_furnace_too_rich(job)
-      and not obstacles.any(obstacle => obstacle is :no_time_to_enrich(_) | :between_minutes)
+      and not obstacles.any(obstacle => obstacle is :no_time_to_enrich(_) | :between_steps)
   }
 
   // A lagging surface needs time to get rich enough, if the furnace can get it there at all.
@@ -281,7 +281,7 @@ pub fn shortest(job: Job) -> Schedule {
       and is_ruled_out_for(job, :depth, job.max_minutes() + 1, 0)
   }
 
-  claim if fails Blocked { obstacles } and obstacles.has(:between_minutes) {
+  claim if fails Blocked { obstacles } and obstacles.has(:between_steps) {
     obstacles.size == 1
       and not is_furnace_too_rich(job)
       and is_ruled_out_below(job, job.max_minutes() + 1, 0)
@@ -341,7 +341,7 @@ fn surface_obstacle(job: Job) -> Obstacle {
   if job.min_potential > job.richest_surface() { return :furnace_too_rich }
 
   // If some run is deep enough and isn't too rich, then it's too lean.
-  if job.lags() and leapfrog(job, :depth) is not none { return :between_minutes }
+  if job.lags() and leapfrog(job, :depth) is not none { return :between_steps }
 
   longest = job.max_minutes()
   diffuse = least_diffuse(job, longest, 0) else panic("the furnace can hold a lean enough level")

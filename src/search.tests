@@ -149,7 +149,7 @@ fn blame_of(obstacle: Obstacle) -> Blame {
     :no_time_to_enrich(_) => :lean_surface
     :furnace_too_rich => :rich_furnace
     :no_time_to_diffuse(_) => :rich_runs
-    :between_minutes => :whole_minutes
+    :between_steps => :whole_minutes
   }
 }
 
