@@ -194,6 +194,7 @@ fn command_line(job: Job) -> List<Text> {
     + " --surface {job.surface} --tolerance {job.tolerance} --margin {job.margin}"
     + " --min-potential {job.min_potential} --max-potential {job.max_potential}"
     + " --max-time {job.max_time.seconds()}s --diffusion {job.diffusion}"
+    + (if job.step == 1m { "" } else { " --step {job.step.seconds()}s" })
     + if job.transfer is some(transfer) { " --transfer {transfer}" } else { "" }
   line.words().map(word => Text(word))
 }
@@ -285,12 +286,27 @@ test "and both hold for each obstacle to a lagging surface" {
     (Job { ..hour, max_potential: 0.75, case_depth: 0.1 }, :lean_surface),
     (Job { ..hour, surface: 0.5, min_potential: 1.0 }, :rich_furnace),
     (Job { ..hour, surface: 0.5, min_potential: 0.4, case_depth: 0.35 }, :rich_runs),
-    (Job { ..hour, tolerance: 0 }, :whole_minutes),
+    (Job { ..hour, tolerance: 0 }, :whole_steps),
   )
 
   expect model.lagging_blame(job) == [blame]
   check_printout(job)
   printout.check_every_schedule(run(job).1, job)
+}
+
+test "every figure that's printed for a job in steps is right" (seed: u64) {
+  for job in model.stepped_jobs(seed, each(40, 1800)) { check_printout(job) }
+}
+
+test "and no schedule belies its refusal, in steps or between them" (seed: u64) {
+  set_time_limit(120s)
+  for job in model.stepped_jobs(seed, 40) {
+    if run(job) is (1, text) {
+      printout.check_shortfall(text)
+      printout.check_every_schedule(text, job)
+      printout.check_steps_ruled_out(text, job)
+    }
+  }
 }
 
 test "any refusal shows what its depth falls short of" (small: SmallJob, seed: u64) {

@@ -119,6 +119,24 @@ pub fn lagging_jobs(seed: u64, max_minutes: Int) -> List<Job> {
   if max_time < 1m { [job] } else { [job, Job { ..job, max_time }] }
 }
 
+// The job with a step of at least two minutes, which seldom divides its longest run. If that can be
+// done, the same with a second less than it needs.
+fn in_steps(edit rng: random.Rng, job: Job) -> List<Job> {
+  most = if rng.chance(0.2) { longest(job) } else { max(longest(job) / 8, 2) }
+  stepped = Job { ..job, step: rng.between(2, most) * 1m }
+  schedule = shortest_by_total(stepped) else return [stepped]
+  max_time = (schedule.boost + schedule.diffuse) * 1m - 1s
+  if max_time < stepped.step { [stepped] } else { [stepped, Job { ..stepped, max_time }] }
+}
+
+// Shops' jobs and lagging jobs of up to `max_minutes`, in steps.
+pub fn stepped_jobs(seed: u64, max_minutes: Int) -> List<Job> {
+  var rng = random.new(seed)
+  shop = shop_job(rng.next())
+  lagging = lagging_job(rng.next(), max_minutes)
+  in_steps(edit rng, shop) + in_steps(edit rng, lagging)
+}
+
 pub fn step_of(job: Job) -> Int { job.step.seconds() / 60 }
 pub fn longest(job: Job) -> Int { job.max_time.round_down(job.step).seconds() / 60 }
 
@@ -268,6 +286,10 @@ test "and so it does when the surface lags" (seed: u64) {
   for job in lagging_jobs(seed, 40) { expect shortest_by_total(job) == shortest(job) }
 }
 
+test "and in steps" (seed: u64) {
+  for job in stepped_jobs(seed, 120) { expect shortest_by_total(job) == shortest(job) }
+}
+
 // Whether some schedule would meet the one target, if the other didn't matter.
 pub fn can_be_deep(job: Job) -> Bool {
   splits(job, longest(job)).any(times => meets_depth(job, times))
@@ -277,7 +299,7 @@ pub fn can_meet_surface(job: Job) -> Bool {
   meets_surface(job, Schedule { boost: 0, diffuse: longest(job) })
 }
 
-pub type Blame = depth | lean_furnace | lean_surface | rich_furnace | rich_runs | whole_minutes
+pub type Blame = depth | lean_furnace | lean_surface | rich_furnace | rich_runs | whole_steps
 
 // What a refusal names, in order, for a job with a transfer coefficient that no schedule can do.
 pub fn lagging_blame(job: Job) -> List<Blame> {
@@ -289,5 +311,5 @@ pub fn lagging_blame(job: Job) -> List<Blame> {
 
   if job.min_potential - job.surface > job.tolerance { return [:rich_furnace] }
   deep_runs = leanest_runs(job, times => meets_depth(job, times))
-  if deep_runs.all(times => is_too_rich(job, times)) { [:rich_runs] } else { [:whole_minutes] }
+  if deep_runs.all(times => is_too_rich(job, times)) { [:rich_runs] } else { [:whole_steps] }
 }

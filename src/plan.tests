@@ -67,6 +67,7 @@ test "any job at all gets a plan or an obstacle" (
   diffusion: Diffusion,
   margin: Margin,
   transfer: Transfer,
+  step_minutes: Size,
 ) {
   // The command line refuses a job unless these three rise.
   rising = targets.sorted()
@@ -85,7 +86,8 @@ test "any job at all gets a plan or an obstacle" (
     margin,
   }
 
-  _ = recommend(Job { ..job, transfer: each(none, transfer) }) catch Blocked(_) { return }
+  step = each(1, 1 + step_minutes % (max_time / 1m)) * 1m
+  _ = recommend(Job { ..job, step, transfer: each(none, transfer) }) catch Blocked(_) { return }
 }
 
 test "so do the gears, at any transfer coefficient and any length of run" {

@@ -61,6 +61,7 @@ pub fn check_recommendation(text: Str, job: Job, schedule: Schedule) {
 
 fn Printout.check_times(edit self, job: Job, schedule: Schedule) {
   expect @figures("Recommended schedule for steel with _% carbon") == [F64(job.steel.carbon)]
+  expect schedule.boost % model.step_of(job) == 0 and schedule.diffuse % model.step_of(job) == 0
   @check_stage("Boost  ", schedule.boost, F64(job.max_potential))
   @check_stage("Diffuse", schedule.diffuse, model.diffuse_potential(job))
   expect @figures("  Total    _ h _ min") == clock_figures(schedule.boost + schedule.diffuse)
@@ -164,15 +165,22 @@ fn Printout.check_surface_obstacle(edit self, job: Job) {
   }
 }
 
-fn run_figures(job: Job) -> List<F64> {
-  [F64(job.max_potential), model.diffuse_potential(job)] + clock_figures(model.longest(job))
+// `which` is "every" or "no".
+fn Printout.check_runs_tried(edit self, job: Job, which: Str) {
+  potentials = [F64(job.max_potential), model.diffuse_potential(job)]
+  longest = clock_figures(model.longest(job))
+  runs = "{which} run of up to _ h _ min"
+  if job.step == 1m {
+    expect @figures("Boosting at _% and diffusing at _%, {runs}") == potentials + longest
+  } else {
+    expect @figures("Boosting at _% and diffusing at _%, in steps of _ h _ min, {runs}")
+      == potentials + clock_figures(model.step_of(job)) + longest
+  }
 }
 
 // `lean` is the longest run, with the least diffusing that isn't too rich.
 fn Printout.check_no_time_to_diffuse(edit self, job: Job, lean: Schedule) {
-  expect @figures("Boosting at _% and diffusing at _%, every run of up to _ h _ min")
-    == run_figures(job)
-
+  @check_runs_tried(job, "every")
   expect @figures("that's deep enough leaves more than _% at or under the surface.")
     == [F64(job.surface + job.tolerance)]
 
@@ -201,11 +209,10 @@ fn Printout.check_lagging_obstacle(edit self, job: Job, blame: Blame) {
       lean = model.splits(job, longest).first_where(times => not model.is_too_rich(job, times))
       @check_no_time_to_diffuse(job, lean else panic("the furnace isn't too rich"))
     }
-    :whole_minutes => {
-      expect @figures("Boosting at _% and diffusing at _%, no run of up to _ h _ min")
-        == run_figures(job)
-
-      expect @next() == "that's deep enough ends on a whole minute within so small a tolerance."
+    :whole_steps => {
+      @check_runs_tried(job, "no")
+      unit = if job.step == 1m { "minute" } else { "step" }
+      expect @next() == "that's deep enough ends on a whole {unit} within so small a tolerance."
     }
   }
 }
@@ -250,6 +257,13 @@ pub fn check_runs_ruled_out(text: Str, job: Job) {
     // The model diffuses at the wanted surface, so this moves that and keeps the richest allowed.
     other = Job { ..job, surface: diffuse, tolerance: richest - diffuse, max_time }
     expect model.shortest_by_total(other) is none
+  }
+}
+
+// A refusal that speaks of every run, or of none, means those to the minute unless it names steps.
+pub fn check_steps_ruled_out(text: Str, job: Job) {
+  if text.contains(" run of up to ") and not text.contains("in steps of") {
+    expect model.shortest_by_total(Job { ..job, step: 1m }) is none
   }
 }
 

@@ -79,6 +79,12 @@ test "a furnace that can't hold the surface's level blames the surface" {
   expect obstacles_to(Job { ..gears, min_potential: 0.85 }) == []
 }
 
+test "a lean furnace is blamed even if the steel's own carbon is in the surface's range" {
+  job = Job { ..gears, tolerance: 0.6, min_potential: 0, max_potential: 0.1 }
+  expect obstacles_to(Job { ..job, transfer: each(none, 1.3e-4) })
+    == [:too_shallow(0.0), :furnace_too_lean]
+}
+
 test "a furnace that can't make any case blames both" {
   expect obstacles_to(Job { ..gears, min_potential: 0, max_potential: each(0, 0.2, 0.39) })
     == [:too_shallow(0.0), :furnace_too_lean]
@@ -149,7 +155,7 @@ fn blame_of(obstacle: Obstacle) -> Blame {
     :no_time_to_enrich(_) => :lean_surface
     :furnace_too_rich => :rich_furnace
     :no_time_to_diffuse(_) => :rich_runs
-    :between_steps => :whole_minutes
+    :between_steps => :whole_steps
   }
 }
 
@@ -187,6 +193,33 @@ test "and these, which have each blame at least ten times" {
 
   expect schedules >= 100
   for blame in Blame.all { expect blames.count(other => other == blame) >= 10 }
+}
+
+test "so do jobs in steps, which have each outcome and each blame at least ten times" {
+  set_time_limit(120s)
+  var outcomes = List<Outcome>(), blames = List<Blame>()
+  for seed in 0..700 {
+    for job in model.stepped_jobs(u64(seed), 600) {
+      if job.lags() {
+        blames.extend(compare_lagging(job))
+      } else {
+        outcomes.push(compare_with_model(job))
+      }
+    }
+  }
+
+  for outcome in Outcome.all { expect outcomes.count(other => other == outcome) >= 10 }
+  for blame in Blame.all { expect blames.count(other => other == blame) >= 10 }
+}
+
+test "the shortest schedule in steps isn't the one to the minute, rounded up" {
+  // Rounding 150 and 8 up would take 20 minutes longer.
+  expect shortest(Job { ..gears, step: 20m }) == Schedule { boost: 140, diffuse: 20 }
+
+  // Rounding 33 and 0 up would leave the surface too rich.
+  thin = Job { ..lagging_gears, case_depth: 0.2, step: 2h }
+  expect model.is_too_rich(thin, Schedule { boost: 120, diffuse: 0 })
+  expect model.shortest(thin) == shortest(thin)
 }
 
 test "a furnace that's too rich is blamed only if stopping in time would have been enough" {

@@ -28,6 +28,9 @@ diff /dev/null errors
 expect_exit 0 --transfer 1.3e-4
 diff "$(dirname "$0")/lagging-gears.out" out
 
+expect_exit 0 --step 5m
+diff "$(dirname "$0")/stepped-gears.out" out
+
 expect_exit 1 --max-time 1h
 expect_text out 'The obstacle is the case depth'
 
@@ -65,3 +68,9 @@ expect_exit 0 --max-time 100h --transfer 1.3e-4 --tolerance 0
 # The slowest search again, with a surface that lags.
 expect_exit 0 --max-time 300000000h --case-depth 3000 --case-carbon 0.201 --surface 0.202 \
   --tolerance 0 --min-potential 0 --max-potential 2.11 --transfer 1.3e-4
+
+# The largest step, and the slowest search with a small one.
+expect_exit 0 --max-time 300000000h --step 300000000h
+expect_exit 0 --max-time 300000000h --step 300000000h --transfer 1.3e-4
+expect_exit 0 --max-time 300000000h --case-depth 3000 --case-carbon 0.201 --surface 0.202 \
+  --tolerance 0 --min-potential 0 --max-potential 2.11 --transfer 1.3e-4 --step 7m
