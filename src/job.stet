@@ -59,7 +59,11 @@ pub fn Job.step_minutes(self) -> Size {
 }
 
 // Whether the furnace can be set to this time.
-pub fn Job.is_whole_steps(self, minutes: Int) -> Bool { minutes % @step_minutes() == 0 }
+pub fn Job.is_whole_steps(self, minutes: Int) -> Bool {
+  claim result == ((minutes * 60_000_000) % @step.micros() == 0)
+
+  minutes % @step_minutes() == 0
+}
 
 // The longest run that the furnace can be set to.
 pub fn Job.max_minutes(self) -> Size {

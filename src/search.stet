@@ -318,6 +318,9 @@ pub fn shortest(job: Job) -> Schedule {
   } else if job.lags() {
     // A furnace that's too rich isn't blamed yet, since the run may stop in time.
     surface = all_boost.read(0.0).carbon
+
+    // Without the step, the proof about this figure takes over a minute.
+    prove is_richest_surface(job, surface)
     if surface < job.leanest_surface() { obstacles.push(:no_time_to_enrich(surface)) }
   } else if job.min_potential > job.richest_surface() {
     obstacles.push(:furnace_too_rich)
