@@ -1,5 +1,5 @@
 # Carburizing Time Planner
-Finds the shortest boost and diffuse times, to the minute, that give a steel part the case depth and surface carbon that it needs. It prints the times, carbon against depth and its simplifying assumptions, or else says which target is the obstacle.
+Finds the shortest boost and diffuse times, to the minute or in your furnace's steps, that give a steel part the case depth and surface carbon that it needs. It prints the times, carbon against depth and its simplifying assumptions, or else says which target is the obstacle.
 
 ## Running it
 `stet build` writes tmp/main, which needs tmp/main.foreign beside it. Building takes a C compiler and the GNU C library.
@@ -22,11 +22,14 @@ Carbon is in percent by weight, and depths are in mm. `--diffusion` is the diffu
 | `--tolerance` | 0.05 | The surface may be this far from `--surface`, and nothing under it may be richer than that allows. |
 | `--margin` | 5 | It aims this many percent deeper. 5 keeps the depth if the diffusion figure is 10% too high. |
 | `--transfer` | none | The shop's carbon transfer coefficient in mm/s, such as `1.3e-4`. With it, the surface lags behind the furnace, and the gears take [3 h 48 min](test/lagging-gears.out). |
+| `--step` | 1m | The boost and the diffuse each last a whole number of these. It's whole minutes, up to the longest run. With `5m`, the gears take [2 h 40 min](test/stepped-gears.out). |
 
 It exits with 0 for a schedule or the help, 1 for an obstacle, 2 for a mistake in the options, 3 if the arithmetic can't be trusted, and 4 if the output couldn't be written. It also exits with 2 if main.foreign is missing, and with 101 if the C library crashes.
 
 ## How it works
 The boost is at the furnace's highest potential. The diffuse is at the wanted surface carbon, or as near as the furnace can hold. Only the times are searched, and either may be zero. Each change of potential adds one error function curve (src/profile.stet). src/search.stet proposes the times, and src/plan.stet checks them. C supplies only `erfc`, from a sandbox.
+
+With `--step`, only times in whole steps are tried, so the answer may differ from the times to the minute rounded up. With `20m`, the gears boost for 2 h 20 min and diffuse for 20. The longest run is cut to its last whole step, and that's "the whole run" in a refusal and below.
 
 Without `--transfer`, the model's surface follows the furnace at once, which makes short stages look better than they are. With it, each curve is lowered by the lag, and the surface carbon is the steel's own at the end of the run. So a thin case may run on until its surface is rich enough, and a furnace that's too rich may do the job by stopping in time. NOTES.md has the formula, and the order in which obstacles are blamed. Confirm a new schedule with a test piece.
 
@@ -40,6 +43,7 @@ It's proved that no schedule is printed without these checks:
 - The calculated carbon is at least the case carbon at the wanted depth, at the margin's depth and in each row of the table down to the wanted depth.
 - The surface is within the tolerance, and neither the calculated peak nor any row is richer than that allows. That the calculated peak is the richest point is only tested.
 - The run is no longer than the furnace allows.
+- The boost and the diffuse are each a whole number of your steps, and the figures above were worked out for those very times.
 
 And that neither a schedule nor an obstacle is printed without these:
 - Every carbon figure, even for times that were dropped, is between the lowest and the highest of the steel and the two potentials.
@@ -48,9 +52,9 @@ And that neither a schedule nor an obstacle is printed without these:
 ### Proved
 | What's proved | Where the proof stops |
 |-|-|
-| Each shorter schedule, and each as short with a longer boost, was ruled out: one that gives at least as much carbon was too shallow or left a lagging surface too lean, or else one that gives at most as much was too rich. | It takes for granted that a longer boost adds carbon, that turning boost into diffuse takes it away, and that a longer run with no boost adds it. |
-| In a refusal, the case depth is blamed just when boosting for the whole run falls short of it plus the margin, and the highest potential just when it's below the surface's range. Without `--transfer`, so is the lowest just when it's above that range. Lack of time to diffuse is blamed only if nothing else is, and every schedule was ruled out as too shallow or too rich. | It takes the same for granted, and covers no other potentials. The wording, and the order of two obstacles, are only tested. |
-| With `--transfer`, a lean surface is blamed just when the highest potential isn't, and boosting for the whole run leaves it below its range. The figure is that run's. The lowest potential or whole minutes are blamed only if nothing else is, and every schedule was ruled out. It's the lowest potential just when that's above the range. | That whole minutes are blamed only when some run is deep enough and not too rich rests on a second search, whose find is only tested. So is rounding the figure down. |
+| Of the schedules in whole steps, each shorter one, and each as short with a longer boost, was ruled out: one that gives at least as much carbon was too shallow or left a lagging surface too lean, or else one that gives at most as much was too rich. | It takes for granted that a longer boost adds carbon, that turning boost into diffuse takes it away, and that a longer run with no boost adds it. |
+| In a refusal, the case depth is blamed just when boosting for the whole run falls short of it plus the margin, and the highest potential just when it's below the surface's range. Without `--transfer`, so is the lowest just when it's above that range. Lack of time to diffuse is blamed only if nothing else is, and every schedule in whole steps was ruled out as too shallow or too rich. | It takes the same for granted, and covers no other potentials. The wording, and the order of two obstacles, are only tested. |
+| With `--transfer`, a lean surface is blamed just when the highest potential isn't, and boosting for the whole run leaves it below its range. The figure is that run's. The lowest potential or whole steps are blamed only if nothing else is, and every schedule in whole steps was ruled out. It's the lowest potential just when that's above the range. | That whole steps are blamed only when some run is deep enough and not too rich rests on a second search, whose find is only tested. So is rounding the figure down. |
 | The schedule is worked out for your steel, diffusion figure and transfer coefficient. | That the curves use them rightly is only tested. |
 | The printout begins with your steel's carbon and the checked times and potentials. The boost is at the furnace's highest potential, and the diffuse is as near to the wanted surface as the furnace can hold. | How a time or a percentage is written is only tested. |
 | The margin's depth is the wanted depth plus the margin, and a schedule's case depth is at least that. Case depths, an obstacle's too, are worked out at your case carbon. | That one is the very end of the case, and rounding it down to print it, are only tested. |
@@ -61,6 +65,7 @@ And that neither a schedule nor an obstacle is printed without these:
 - The sum of curves, against a textbook's example and a simulation of the steel, with and without lag, and that carbon rises with boost and falls with diffuse, and with a longer run that has no boost.
 - The schedule and the blamed target, against a slow planner (src/model.tests). It tries every schedule for runs of up to 40 minutes, and every total for runs of 2 to 30 hours, at diffusion figures from 5e-6 to 1e-4. The gears are also scaled far beyond those.
 - The same with a transfer coefficient, on runs of up to 30 hours. For runs of up to 40 minutes, every schedule is also tried against what a refusal says.
+- The same in steps, with and without lag, from two minutes up to the whole run. A refusal that speaks of every run has to name the step, unless it's true to the minute too.
 - That transfer coefficients from the smallest float to the largest get a schedule or an obstacle, on runs of up to 300 million hours, and that a huge one gives the schedule with no lag.
 - Every figure and mark that's printed for such jobs, which is read back and compared with that planner's (src/printout.tests).
 - That a refusal shows what its depth falls short of, and that its wording covers only the runs that were tried, since a longer one or another diffuse potential may work.
