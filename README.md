@@ -36,30 +36,49 @@ Without `--transfer`, the model's surface follows the furnace at once, which mak
 An ordinary job takes well under a second. A lagging one can take minutes if it allows a run of many years and has its case carbon within a few thousandths of the richest surface allowed.
 
 ## What's proved, and what's tested
-The proofs are about the carbon that the program calculates. That the calculation is right, and that a sensible job gets an answer at all, are only tested.
+The proofs are about the job as the program read it, and the carbon that it calculates. All of them leave these to the tests:
+- Reading the options.
+- That the calculated carbon is right, and that a sensible job gets an answer at all.
+- How times and figures are rounded and written, and that the predicted result and the table are printed as they were calculated.
+- The words of a refusal. It's proved which obstacles are found, but not that the words name the right target, or in what order.
 
 ### Checked on every run
-It's proved that no schedule is printed without these checks:
-- The calculated carbon is at least the case carbon at the wanted depth, at the margin's depth and in each row of the table down to the wanted depth.
-- The surface is within the tolerance, and neither the calculated peak nor any row is richer than that allows. That the calculated peak is the richest point is only tested.
+It's proved that no schedule is printed unless it passes these checks, which use carbon that was calculated for those very times:
+- The case is deep enough. There's at least the case carbon at the wanted depth, at that depth plus the margin, and in each row of the table down to the wanted depth.
+- The surface is within the tolerance, and neither the richest point nor any row is richer than that allows. Finding the richest point is only tested.
 - The run is no longer than the furnace allows.
-- The boost and the diffuse are each a whole number of your steps, and the figures above were worked out for those very times.
+- The boost and the diffuse are each a whole number of your steps.
 
-And that neither a schedule nor an obstacle is printed without these:
-- Every carbon figure, even for times that were dropped, is between the lowest and the highest of the steel and the two potentials.
-- Every answer from `erfc` is from 0 to 1, and passed a test against two curves that enclose the true function. That answer is the one that's used. The curves are only tested, and a wrong answer between them can go unnoticed. Where a lagging curve needs erfc of 25 or more, it uses a continued fraction and not C, and that's only tested.
+Neither a schedule nor an obstacle is printed unless these pass too:
+- Every carbon figure, even for times that were dropped, is between the lowest and the highest of the steel's carbon and the two potentials.
+- Every answer from C's `erfc` is from 0 to 1, and passes a comparison with two curves that enclose the true function. That the comparison is right is only tested, and a wrong answer between the curves can go unnoticed. For erfc of 25 or more, a lagging curve uses a formula in place of C, which is only tested.
 
 ### Proved
-| What's proved | Where the proof stops |
-|-|-|
-| Of the schedules in whole steps, each shorter one, and each as short with a longer boost, was ruled out: one that gives at least as much carbon was too shallow or left a lagging surface too lean, or else one that gives at most as much was too rich. | It takes for granted that a longer boost adds carbon, that turning boost into diffuse takes it away, and that a longer run with no boost adds it. |
-| In a refusal, the case depth is blamed just when boosting for the whole run falls short of it plus the margin, and the highest potential just when it's below the surface's range. Without `--transfer`, so is the lowest just when it's above that range. Lack of time to diffuse is blamed only if nothing else is, and every schedule in whole steps was ruled out as too shallow or too rich. | It takes the same for granted, and covers no other potentials. The wording, and the order of two obstacles, are only tested. |
-| With `--transfer`, a lean surface is blamed just when the highest potential isn't, and boosting for the whole run leaves it below its range. The figure is that run's. The lowest potential or whole steps are blamed only if nothing else is, and every schedule in whole steps was ruled out. It's the lowest potential just when that's above the range. | That whole steps are blamed only when some run is deep enough and not too rich rests on a second search, whose find is only tested. So is rounding the figure down. |
-| The schedule is worked out for your steel, diffusion figure and transfer coefficient. | That the curves use them rightly is only tested. |
-| The printout begins with your steel's carbon and the checked times and potentials. The boost is at the furnace's highest potential, and the diffuse is as near to the wanted surface as the furnace can hold. | How a time or a percentage is written is only tested. |
-| The margin's depth is the wanted depth plus the margin, and a schedule's case depth is at least that. Case depths, an obstacle's too, are worked out at your case carbon. | That one is the very end of the case, and rounding it down to print it, are only tested. |
-| The table's rows are readings of the recommended schedule, from the surface to at least twice the case depth. | Their spacing, their marks and how they're printed are only tested. |
-| Exit code 0 means that the help was asked for, or that the plan for the job that was read is all that was printed. 1 means the same of its obstacles. Whatever the code, nothing else is written to standard output for a job. It's 4 just when writing failed. The program's own 2 means that no job could be read, and 3 that planning failed. | Reading the options is only tested, and so is that each such failure gets its code. |
+**The schedule**
+- It's calculated from your steel, diffusion figure and transfer coefficient.
+- The boost is at the furnace's highest potential, and the diffuse is as near to the wanted surface carbon as the furnace can hold.
+- The printout begins with your steel's carbon, those potentials and the times that were checked.
+- Its case depth is measured to your case carbon, and is at least the wanted depth plus the margin. That the case ends just there is only tested.
+- The table's carbon is calculated for this schedule, from the surface to at least twice the case depth.
+
+**The search**
+
+These rules cover only schedules in whole steps, at the two potentials above. Another potential may be quicker, or may do a job that's refused. They also assume three things that are only tested: a longer boost adds carbon, turning boost into diffuse takes some away, and a longer run with no boost adds some.
+- No shorter schedule works, and nor does one as short with a longer boost.
+- A refusal blames the case depth just when boosting for the whole run falls short of that depth plus the margin.
+- It blames the highest potential just when that's below the surface's range.
+- Without `--transfer`, it blames the lowest potential just when that's above the range.
+- With `--transfer`, it blames a lean surface just when the highest potential isn't to blame, and boosting for the whole run leaves the surface below its range. The carbon that it gives is that run's.
+- Any other obstacle is named alone, and only when no schedule works. It's one of these:
+  - The lowest potential, with `--transfer`, just when that's above the range.
+  - Lack of time to diffuse, only if every run is too shallow or too rich.
+  - Whole steps that pass over the range, with `--transfer`. That the steps really are the cause is only tested.
+- A depth in a refusal is measured to your case carbon, after a run of the whole length. How much of that run is boost, and that the case ends just there, are only tested.
+
+**The exit codes**
+- 0 means that the job's schedule was printed, or that the help was asked for. 1 means that the job's obstacles were printed. Nothing else goes to standard output for a job.
+- It's 4 just when writing failed.
+- The program's own 2 means that no job could be read, and 3 that planning failed. That each such failure gets its code is only tested.
 
 ### Tested
 - The sum of curves, against a textbook's example and a simulation of the steel, with and without lag, and that carbon rises with boost and falls with diffuse, and with a longer run that has no boost.
