@@ -20,3 +20,21 @@ Each of these keeps to README.md and NOTES.md, but could hurt a user. The worst 
 5. **A job can be refused that another diffuse potential would do.** `--case-depth 1 --surface 0.7 --max-potential 1.2 --step 15m --max-time 225m` is refused. Boosting for 3 h 15 min and diffusing for 30 min at 0.65% meets both targets in that time. The refusal does name the potentials that it tried.
 6. **The boost is at the highest potential, however high.** `--max-potential 2.11` is told to boost at 2.11%, which would form carbides at the usual temperatures. Only the standing assumption warns of that.
 7. **A slightly wrong erfc goes unnoticed.** One that returned the upper of the two enclosing curves gave the gears 2 h 31 min and promised 0.842 mm, where that run gives 0.821. It takes a faulty C library, and here the margin covered it.
+
+## 2027-01-06, second review, at c8138ee
+**No bug was found.**
+
+### What was tried
+- 16,000 drawn jobs, checked in 50-digit arithmetic. The first review compared figures only up to 100 hours. These ran up to thousands of years, with diffusion figures from 1e-9 to 1e12, anything from heavy lag to none, and potentials on the edge of the surface's range. Every schedule met both targets, with the richest point found by scanning the profile, and five neighbouring schedules were no better. The case depth, the richest carbon, the table's carbon and whether the depth was blamed all agreed.
+- A hill climb through 2,500 lagging jobs of up to 100 hours, toward the slowest. It reached 0.4 s with a shop's figures, and 1.4 s with contrived ones.
+- The process that runs C: killed during a job (exit code 101), paused for 12 s, its files deleted during a job, and its files cut short (exit code 2, or the right answer). None of these gave a wrong schedule.
+- One core, 16 jobs at once, few or closed file descriptors, no environment, a German locale, odd folder names, starting through PATH, a terminal, and a full pipe that doesn't block. Each gave the same printout, or an error and no schedule.
+- Options too big for 64 bits, or with too many places, which were all refused, and the 15 given cases, which all matched.
+
+### More gaps for the owner to decide
+As above, these keep to README.md and NOTES.md, the worst is first, and the options are changes to the gears' job.
+
+8. **The surface has no safety margin.** The diffuse is the least that gets under the top of the range. `--transfer 1.3e-4` diffuses for 4 min, and its richest point is 0.846%, where 0.85% is allowed. By the program's formula, that run gives 0.854% if the real transfer coefficient is 10% higher, and 0.856% if the diffuse is a minute short. `--margin 20` doesn't help, and gives 0.848%. Yet `--tolerance 0.01` gives 0.807% in the same 3 h 48 min. Should equally short schedules be chosen by how near they are to the wanted surface, and not by the longest boost?
+9. **With lag, `--tolerance 0` runs on until a minute happens to match to a millionth of a percent.** `--transfer 1.3e-4 --tolerance 0.001` takes 3 h 49 min and gives 0.844 mm. With `--tolerance 0` it takes 11 h 32 min and gives 1.581 mm, and with `--step 5m --max-time 100h` as well, 21 h 40 min and 2.229 mm. Nothing says why. This is another way into gap 1. Should a tolerance of 0 be refused with `--transfer`, or be judged on the three places that are shown?
+10. **A refusal can point at the time when more time won't help.** `--transfer 1.3e-4 --min-potential 1 --max-time 2h` blames only the depth that 2 hours reach. With `--max-time 1000h` it's still refused, now because the furnace can't go below 1.00%. Without `--transfer`, the first refusal names both.
+11. **An option that's given twice takes its last value, with no warning.** `--case-depth 0.3 --case-depth 1.2` plans for 1.2 mm. The printout does show the depth that was used, but it wouldn't show a second `--diffusion` or `--transfer`. Neither README.md nor NOTES.md gives this rule, and test/run.sh relies on it.
