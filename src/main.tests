@@ -189,6 +189,21 @@ test "nor does it rule out runs between the steps" {
   expect main() == 0
 }
 
+const too_deep_report: [u8] = embed "../test/too-deep.out"
+
+test "a case that's far too deep keeps its schedule, and gets a warning" {
+  Env.arguments = gears_with("--case-depth 0.2 --tolerance 0.01 --transfer 1.3e-4 --step 15m")
+  expect main() == 0 and Stdout.out == too_deep_report and Log.lines.is_empty()
+}
+
+test "that's judged on the depth as it's shown" {
+  // The first is 1.0009 mm before it's rounded down.
+  (diffusion, shown, warns) = each(("1.239e-5", "1.000", false), ("1.24e-5", "1.001", true))
+  Env.arguments = gears_with("--margin 0 --step 12h --diffusion {diffusion}")
+  expect main() == 0 and Stdout.out.contains("  Case depth      {shown} mm (wanted: 0.800 mm")
+  expect Stdout.out.contains("Warning: this case is much deeper") == warns
+}
+
 fn command_line(job: Job) -> List<Text> {
   line = "--steel {job.steel} --case-depth {job.case_depth} --case-carbon {job.case_carbon}"
     + " --surface {job.surface} --tolerance {job.tolerance} --margin {job.margin}"

@@ -8,6 +8,8 @@ Predicted result
   Surface carbon  0.787% (wanted: 0.80%, give or take 0.05%)
   Richest point   0.787%, at a depth of 0.000 mm
 
+Warning: this case is much deeper than wanted. Check the tolerance and the step.
+
 Depth (mm)  Carbon (%)  # is case, and - is below it
      0.000       0.787  #######################################
      0.050       0.708  ###################################
