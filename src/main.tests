@@ -1,5 +1,6 @@
 import system { FakeEnv, FakeLog, FakeStdout }
 import ./erfc { Libm }
+import ./job { Millimeters }
 import ./model { Blame, SmallJob }
 import ./printout
 import ./search
@@ -333,6 +334,31 @@ test "any refusal shows what its depth falls short of" (small: SmallJob, seed: u
 test "no run that a refusal rules out would have worked" (seed: u64) {
   for job in model.shop_jobs(seed) {
     if run(job) is (1, text) { printout.check_runs_ruled_out(text, job) }
+  }
+}
+
+fn warnings_in(text: Str) -> List<Text> {
+  text.lines().filter(line => line.starts_with("Warning")).map(line => Text(line))
+}
+
+type RunMinutes = Int where 1 <= it <= 6000
+
+test "a deep case's warning begins at the right micron, for any margin" (minutes: RunMinutes) {
+  // This furnace can do only one run, so the case doesn't depend on what's wanted.
+  one_run = Job { ..model.gears, max_potential: 0.8, max_time: minutes * 1m, step: minutes * 1m }
+  depth = model.case_depth(one_run, profile.Schedule { boost: minutes, diffuse: 0 })
+  for margin in 0..=100 {
+    edge = (1000.0 * depth / 1.25 / (1.0 + F64(margin) / 100.0)).to_int() else panic("it's small")
+
+    var counts = List<Int>()
+    for microns in edge - 2..=edge + 1 {
+      job = Job { ..one_run, case_depth: Millimeters.units(microns), margin }
+      (exit_code, text) = run(job)
+      expect exit_code == 0 and warnings_in(text) == printout.schedule_warnings(text, job)
+      counts.push(warnings_in(text).size)
+    }
+
+    expect counts.first() == 1 and counts.last() == 0
   }
 }
 

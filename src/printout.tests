@@ -53,6 +53,8 @@ pub fn check_recommendation(text: Str, job: Job, schedule: Schedule) {
   var printout = Printout.of(text)
   printout.check_times(job, schedule)
   printout.check_results(job, schedule)
+  printout.check_warnings(schedule_warnings(text, job))
+  expect printout.next() == ""
   printout.check_table(job, schedule)
   expect printout.next() == "Simplifying assumptions"
   expect printout.next().contains("The surface lags") == (job.transfer is not none)
@@ -91,7 +93,25 @@ fn Printout.check_results(edit self, job: Job, schedule: Schedule) {
   peak = @figures("  Richest point   _%, at a depth of _ mm")
   expect is_rounded(peak[0], model.richest(job, schedule))
   expect is_rounded(peak[1], model.richest_depth(job, schedule))
-  expect @next() == ""
+}
+
+// The warnings that are due with the schedule that `text` recommends.
+pub fn schedule_warnings(text: Str, job: Job) -> List<Text> {
+  shown = figure_between(text, "Case depth ", " mm") else panic("a schedule has a case depth")
+  microns = (shown * 1000.0).round().to_int() else panic("it's small")
+
+  var due = List<Text>()
+  if microns * 100 * 100 > 125 * job.case_depth.units * (100 + job.margin) {
+    due.push("Warning: this case is much deeper than wanted. Check the tolerance and the step.")
+  }
+
+  due
+}
+
+// They're one paragraph, which is left out if none is due.
+fn Printout.check_warnings(edit self, due: [Text]) {
+  if not due.is_empty() { expect @next() == "" }
+  for warning in due { expect @next() == warning }
 }
 
 fn Printout.check_table(edit self, job: Job, schedule: Schedule) {
