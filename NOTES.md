@@ -16,6 +16,7 @@ None.
 10. No transfer coefficient, however large or small, and no length of run, takes carbon out of its bounds or leaves me with neither a schedule nor an obstacle.
 11. Each time that I'm told to set is a whole number of my steps.
 12. Every figure under those times is for that very run.
+13. I get each warning just when it applies, and what it says is true of my job.
 
 ## Other rules
 - The diffusion figure is carbon's diffusion coefficient in mm²/s. Any finite figure above 0 is accepted, with no check on its size.
@@ -55,3 +56,7 @@ None.
 - Only schedules whose boost and diffuse are each a whole number of steps are tried, and the shortest that works is recommended. That isn't always the times to the minute rounded up, which may be too rich or longer than is needed.
 - What's left of the longest run after its last whole step goes unused. A refusal gives the longest run that can be set, and its figures are for runs in whole steps.
 - With a step of over a minute, a refusal that speaks of "every run" or "no run" gives the step, since a run between the steps may work.
+
+### Warnings
+They go to standard output, one to a line, in the order below. Together they're one paragraph, between the predicted result and the table. They change no schedule, exit code or obstacle.
+1. A schedule's case depth, as it's shown, is more than 1.25 times the wanted depth with its margin.

@@ -50,6 +50,13 @@ pub data Profile { conditions: Conditions, schedule: Schedule }
 // A depth is in mm.
 pub data Reading { depth: F64, carbon: Carbon }
 
+// A depth as it's shown. It's rounded down, so that a case never looks deeper than it is. `floor`
+// would take 1.001 mm to 1000, since a thousand times that float is just under 1001.
+pub fn whole_microns(depth: F64) -> F64 {
+  nearest = (depth * 1000.0).round()
+  if nearest / 1000.0 <= depth { nearest } else { nearest - 1.0 }
+}
+
 pub data CarbonOutOfBounds { depth: F64, carbon: Percent, lowest: Carbon, highest: Carbon }
 
 // The depth at which the argument of erfc is 1. Taking the roots apart keeps it finite and above 0

@@ -2,8 +2,9 @@
 import unicode
 import ./job { Job }
 import ./plan { Plan }
-import ./profile { Carbon, Percent, Reading, Schedule }
+import ./profile { Carbon, Percent, Reading, Schedule, whole_microns }
 import ./search { Obstacle }
+import ./warning { Warning }
 
 pub fn recommendation(plan: Plan) -> Text {
   // She sets her furnace from these lines, so they have the plan's own times and potentials.
@@ -19,7 +20,8 @@ pub fn recommendation(plan: Plan) -> Text {
     depth == plan.case_depth and depth >= plan.job.wanted_depth()
   }
 
-  [times(plan), results(plan), carbon_table(plan), assumptions(plan.job)].join("\n")
+  predicted = results(plan) + warning_paragraph(warning.for_plan(plan))
+  [times(plan), predicted, carbon_table(plan), assumptions(plan.job)].join("\n")
 }
 
 spec fn times_for(job: Job, schedule: Schedule) -> [u8] {
@@ -164,6 +166,18 @@ fn runs_tried(job: Job) -> Text {
   "Boosting at {level(conditions.boost)} and diffusing at {level(conditions.diffuse)}{steps}"
 }
 
+// It begins with a blank line, and is empty if there's nothing to warn of.
+fn warning_paragraph(warnings: [Warning]) -> Text {
+  if warnings.is_empty() { return "" }
+  "\n" + warnings.map(warning => "Warning: {caution(warning)}\n").join("")
+}
+
+fn caution(warning: Warning) -> Text {
+  match warning {
+    :much_too_deep => "this case is much deeper than wanted. Check the tolerance and the step."
+  }
+}
+
 fn wanted_depth(job: Job) -> Text {
   "{job.case_depth} mm to {level(job.case_carbon)} carbon, plus a {job.margin}% margin"
 }
@@ -172,13 +186,7 @@ fn wanted_surface(job: Job) -> Text { "{level(job.surface)}, give or take {level
 
 fn clock(minutes: Int) -> Text { "{minutes / 60} h {(minutes % 60).zero_pad(2)} min" }
 
-// Rounds down, so that a case never looks deeper than it is. `floor` would take 1.001 to 1.000,
-// since a thousand times that float is just under 1001.
-fn reached(depth: F64) -> Text {
-  nearest = (depth * 1000.0).round()
-  microns = if nearest / 1000.0 <= depth { nearest } else { nearest - 1.0 }
-  "{(microns / 1000.0).to_fixed(3)} mm"
-}
+fn reached(depth: F64) -> Text { "{(whole_microns(depth) / 1000.0).to_fixed(3)} mm" }
 
 type Thousandths = Decimal(3)
 
