@@ -41,6 +41,7 @@ test "with a transfer coefficient, the times and figures are those of a lagging 
 const stepped_gears_report: [u8] = embed "../test/stepped-gears.out"
 const stepped_lagging_report: [u8] = embed "../test/stepped-lagging-gears.out"
 const stepped_thin_case_report: [u8] = embed "../test/stepped-thin-case.out"
+const stepped_low_boost_report: [u8] = embed "../test/stepped-low-boost.out"
 
 test "with a step, the times are whole steps, and the figures are for those times" {
   (changes, expected) = each(
@@ -48,6 +49,7 @@ test "with a step, the times are whole steps, and the figures are for those time
     ("--step 300s", stepped_gears_report),
     ("--transfer 1.3e-4 --step 5m", stepped_lagging_report),
     ("--case-depth 0.2 --transfer 1.3e-4 --step 15m", stepped_thin_case_report),
+    ("--max-potential 0.85 --step 15m", stepped_low_boost_report),  // It has time to diffuse.
   )
 
   Env.arguments = gears_with("--steel 8620 {changes}")

@@ -1,20 +1,20 @@
 Recommended schedule for steel with 0.20% carbon
-  Boost    32 h 04 min at a carbon potential of 1.20%
-  Diffuse  2 h 50 min at a carbon potential of 0.80%
+  Boost    30 h 47 min at a carbon potential of 1.20%
+  Diffuse  4 h 07 min at a carbon potential of 0.80%
   Total    34 h 54 min
 
 Predicted result
   Case depth      3.150 mm (wanted: 3.000 mm to 0.40% carbon, plus a 5% margin)
-  Surface carbon  0.808% (wanted: 0.80%, give or take 0.05%)
-  Richest point   0.850%, at a depth of 0.551 mm
+  Surface carbon  0.803% (wanted: 0.80%, give or take 0.05%)
+  Richest point   0.817%, at a depth of 0.442 mm
 
 Depth (mm)  Carbon (%)  # is case, and - is below it
-     0.000       0.808  ########################################
-     0.500       0.849  ##########################################
-     1.000       0.816  #########################################
-     1.500       0.721  ####################################
-     2.000       0.609  ##############################
-     2.500       0.507  #########################
+     0.000       0.803  ########################################
+     0.500       0.817  #########################################
+     1.000       0.784  #######################################
+     1.500       0.705  ###################################
+     2.000       0.604  ##############################
+     2.500       0.506  #########################
      3.000       0.422  #####################
      3.500       0.355  ------------------
      4.000       0.305  ---------------

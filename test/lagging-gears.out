@@ -1,20 +1,20 @@
 Recommended schedule for steel with 0.20% carbon
-  Boost    3 h 44 min at a carbon potential of 1.10%
-  Diffuse  0 h 04 min at a carbon potential of 0.80%
+  Boost    3 h 36 min at a carbon potential of 1.10%
+  Diffuse  0 h 12 min at a carbon potential of 0.80%
   Total    3 h 48 min
 
 Predicted result
   Case depth      0.841 mm (wanted: 0.800 mm to 0.40% carbon, plus a 5% margin)
-  Surface carbon  0.842% (wanted: 0.80%, give or take 0.05%)
-  Richest point   0.846%, at a depth of 0.036 mm
+  Surface carbon  0.799% (wanted: 0.80%, give or take 0.05%)
+  Richest point   0.799%, at a depth of 0.000 mm
 
 Depth (mm)  Carbon (%)  # is case, and - is below it
-     0.000       0.842  ##########################################
-     0.100       0.833  ##########################################
-     0.200       0.777  #######################################
-     0.300       0.707  ###################################
-     0.400       0.637  ################################
-     0.500       0.574  #############################
+     0.000       0.799  ########################################
+     0.100       0.787  #######################################
+     0.200       0.751  ######################################
+     0.300       0.696  ###################################
+     0.400       0.635  ################################
+     0.500       0.573  #############################
      0.600       0.515  ##########################
      0.700       0.463  #######################
      0.800       0.417  #####################

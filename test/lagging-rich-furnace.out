@@ -1,30 +1,30 @@
 Recommended schedule for steel with 0.20% carbon
-  Boost    1 h 44 min at a carbon potential of 1.10%
-  Diffuse  0 h 01 min at a carbon potential of 0.95%
+  Boost    1 h 30 min at a carbon potential of 1.10%
+  Diffuse  0 h 15 min at a carbon potential of 0.95%
   Total    1 h 45 min
 
 Predicted result
   Case depth      0.526 mm (wanted: 0.500 mm to 0.40% carbon, plus a 5% margin)
-  Surface carbon  0.847% (wanted: 0.80%, give or take 0.05%)
-  Richest point   0.847%, at a depth of 0.000 mm
+  Surface carbon  0.801% (wanted: 0.80%, give or take 0.05%)
+  Richest point   0.801%, at a depth of 0.000 mm
 
 Depth (mm)  Carbon (%)  # is case, and - is below it
-     0.000       0.847  ##########################################
-     0.050       0.811  #########################################
-     0.100       0.762  ######################################
-     0.150       0.710  ###################################
-     0.200       0.659  #################################
-     0.250       0.611  ###############################
-     0.300       0.566  ############################
-     0.350       0.524  ##########################
-     0.400       0.485  ########################
-     0.450       0.449  ######################
+     0.000       0.801  ########################################
+     0.050       0.761  ######################################
+     0.100       0.721  ####################################
+     0.150       0.680  ##################################
+     0.200       0.639  ################################
+     0.250       0.598  ##############################
+     0.300       0.558  ############################
+     0.350       0.519  ##########################
+     0.400       0.482  ########################
+     0.450       0.447  ######################
      0.500       0.416  #####################
-     0.550       0.387  -------------------
+     0.550       0.386  -------------------
      0.600       0.360  ------------------
      0.650       0.337  -----------------
      0.700       0.316  ----------------
-     0.750       0.298  ---------------
+     0.750       0.297  ---------------
      0.800       0.282  --------------
      0.850       0.268  -------------
      0.900       0.256  -------------

@@ -1,19 +1,19 @@
 Recommended schedule for steel with 0.20% carbon
-  Boost    3 h 45 min at a carbon potential of 1.10%
-  Diffuse  0 h 05 min at a carbon potential of 0.80%
+  Boost    3 h 40 min at a carbon potential of 1.10%
+  Diffuse  0 h 10 min at a carbon potential of 0.80%
   Total    3 h 50 min
 
 Predicted result
   Case depth      0.846 mm (wanted: 0.800 mm to 0.40% carbon, plus a 5% margin)
-  Surface carbon  0.834% (wanted: 0.80%, give or take 0.05%)
-  Richest point   0.837%, at a depth of 0.035 mm
+  Surface carbon  0.807% (wanted: 0.80%, give or take 0.05%)
+  Richest point   0.807%, at a depth of 0.014 mm
 
 Depth (mm)  Carbon (%)  # is case, and - is below it
-     0.000       0.834  ##########################################
-     0.100       0.826  #########################################
-     0.200       0.776  #######################################
-     0.300       0.708  ###################################
-     0.400       0.639  ################################
+     0.000       0.807  ########################################
+     0.100       0.797  ########################################
+     0.200       0.759  ######################################
+     0.300       0.701  ###################################
+     0.400       0.638  ################################
      0.500       0.575  #############################
      0.600       0.517  ##########################
      0.700       0.465  #######################
