@@ -248,7 +248,23 @@ pub fn splits(job: Job, total: Size) -> List<Schedule> {
 }
 
 pub fn shortest(job: Job) -> Schedule? {
-  every_schedule(job).first_where(times => meets_depth(job, times) and meets_surface(job, times))
+  first = try every_schedule(job).first_where(times => works(job, times))
+  nearest_split(job, first.boost + first.diffuse)
+}
+
+pub fn works(job: Job, schedule: Schedule) -> Bool {
+  meets_depth(job, schedule) and meets_surface(job, schedule)
+}
+
+// How far the surface is from the wanted carbon, in millionths of a percent.
+pub fn miss(job: Job, schedule: Schedule) -> F64 {
+  ((1e6 * carbon(job, schedule, 0.0)).round() - F64(job.surface.units)).abs()
+}
+
+// Of the schedules of `total` minutes that work, the nearest, and of those the longest boost.
+fn nearest_split(job: Job, total: Size) -> Schedule? {
+  ranked = splits(job, total).sorted_by(times => (miss(job, times), times.diffuse))
+  ranked.first_where(times => works(job, times))
 }
 
 // The same answer for a long run, which has over a million schedules. It tries every total, but
@@ -256,7 +272,7 @@ pub fn shortest(job: Job) -> Schedule? {
 pub fn shortest_by_total(job: Job) -> Schedule? {
   enough = leanest_runs(job, times => meets_depth(job, times) and not is_too_lean(job, times))
   first = try enough.first_where(times => meets_surface(job, times))
-  splits(job, first.boost + first.diffuse).first_where(times => meets_surface(job, times))
+  nearest_split(job, first.boost + first.diffuse)
 }
 
 // For each total in turn, the schedule with the most diffuse that still has enough carbon.

@@ -258,3 +258,37 @@ test "a huge transfer coefficient gives the schedule of a surface that doesn't l
   job = Job { ..gears, case_depth: each(0.01, 0.4, 0.8), tolerance: each(0, 0.05) }
   expect shortest(Job { ..job, transfer: each(1e6, 1e150, 1.7e308) }) == shortest(job)
 }
+
+// Whether the schedule gave up some boost for a nearer surface.
+fn check_nearest(job: Job) -> Bool {
+  chosen = shortest(job) catch Blocked(_) { return false }
+  working = model.splits(job, chosen.total()).filter(times => model.works(job, times))
+  expect working.has(chosen)
+  for other in working {
+    expect (model.miss(job, chosen), -chosen.boost) <= (model.miss(job, other), -other.boost)
+  }
+
+  chosen != working[0]
+}
+
+// A wide range lets many schedules work, and slight lag leaves many of them equally near.
+test "no schedule that's as short, and works, leaves the surface nearer" {
+  set_time_limit(120s)
+  var moved = 0
+  for seed in 0..100 {
+    for drawn in model.stepped_jobs(u64(seed), 600) + model.lagging_jobs(u64(seed), 600) {
+      wide = Job { ..drawn, tolerance: 1 }
+      for job in [drawn, wide, Job { ..wide, transfer: 20.0 }, Job { ..wide, transfer: none }] {
+        if check_nearest(job) { moved += 1 }
+      }
+    }
+  }
+
+  expect moved >= 400
+}
+
+test "a surface that's as far above as another is below wins, but not by a millionth more" {
+  // Diffusing for 15 minutes gives 0.791641%, and for 10 gives 0.808359%, and then 0.808360%.
+  (transfer, diffuse) = each((1.328042e-4, 10), (1.328049e-4, 15))
+  expect shortest(Job { ..gears, step: 5m, transfer }) == Schedule { boost: 230 - diffuse, diffuse }
+}
