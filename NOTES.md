@@ -17,6 +17,7 @@ None.
 11. Each time that I'm told to set is a whole number of my steps.
 12. Every figure under those times is for that very run.
 13. I get each warning just when it applies, and what it says is true of my job.
+14. No schedule that's as short, and works, leaves the surface nearer to what I asked for.
 
 ## Other rules
 - The diffusion figure is carbon's diffusion coefficient in mm²/s. Any finite figure above 0 is accepted, with no check on its size.
@@ -24,7 +25,7 @@ None.
 - The furnace's limits are its lowest and highest carbon potential, and its longest run.
 - Only the times are searched, and not the potentials.
 - An answer from erfc is impossible if it's outside two curves that enclose the true function. That check is enough.
-- Of schedules that are equally short, the one with the longest boost is recommended.
+- Of the equally short schedules that work, the one whose surface carbon is nearest to the wanted one is recommended, judged to a millionth of a percent. If several are as near, it's the one with the longest boost.
 - The margin is part of the depth target. A job that fits only without it is refused, and the depth that it would reach is shown.
 - A refusal that shows a depth also shows the case depth and margin that it falls short of. One for lack of time to diffuse gives the potentials and the longest run that were tried.
 - Without a transfer coefficient, if boosting alone is deep enough but there's no time to diffuse, the obstacle is the surface carbon. If each target is out of reach by itself, both are named.

@@ -66,7 +66,7 @@ test "a refusal is for the longest run that's whole steps" {
 }
 
 test "a stage that isn't needed is shown as none" {
-  Env.arguments = gears_with("--max-potential 0.85")
+  Env.arguments = gears_with("--max-potential 0.8")
   expect main() == 0 and Stdout.out.contains("  Diffuse  none\n")
 }
 

@@ -58,7 +58,7 @@ pub fn recommend(job: Job) -> Plan {
 
   claim if succeeds {
     times = result.profile.schedule
-    search.is_ruled_out_below(job, times.boost + times.diffuse, times.diffuse)
+    search.is_ruled_out_below(job, times.boost + times.diffuse, 0)
   }
 
   // One bad figure is enough to offer nothing, even if it was for times that the search dropped.

@@ -1,4 +1,5 @@
 // Finds the shortest schedule, in whole steps, that meets both targets, or what stands in the way.
+// Of those that are equally short, it takes the one whose surface is nearest to the wanted carbon.
 import ./job { Job }
 import ./profile { Carbon, Percent, Profile, Schedule, is_every_figure_possible }
 
@@ -35,6 +36,9 @@ fn is_lean_enough(job: Job, profile: Profile) -> Bool {
 
   profile.peak().carbon <= job.richest_surface()
 }
+
+// How far the surface is above the wanted carbon. It's negative if the surface is below that.
+fn surface_excess(job: Job, profile: Profile) -> Percent { profile.read(0.0).carbon - job.surface }
 
 // What a run has to be long enough for.
 type Goal = depth | depth_and_surface
@@ -222,12 +226,40 @@ fn leapfrog(job: Job, goal: Goal) -> Schedule? {
   }
 }
 
+// How near to the wanted carbon a run of `total` can leave the surface, while it's deep enough. It
+// diffuses for `at_least` minutes, which has to be deep enough, or for more.
+fn least_miss(job: Job, total: Size, at_least: Size) -> Percent {
+  too_long = first_passing(job, at_least, total, minutes => {
+    profile = profile_of(job, total, minutes)
+    surface_excess(job, profile) < 0 or not is_deep_enough(job, profile)
+  }) else return surface_excess(job, profile_of(job, total, total))
+
+  // The surface only falls as the diffuse grows, so the nearest is this run or the one before it.
+  leaner = profile_of(job, total, too_long)
+  below = -surface_excess(job, leaner)
+  if too_long == at_least { return below }
+
+  above = surface_excess(job, profile_of(job, total, too_long - job.step_minutes()))
+  if is_deep_enough(job, leaner) { min(above, below) } else { above }
+}
+
+// Turns the boost of a schedule that works into diffuse, just until its surface is as near as it
+// can get. That adds no carbon, and a nearer surface is still in its range, so the result works.
+fn with_nearest_surface(job: Job, schedule: Schedule) -> Schedule {
+  total = schedule.total()
+  miss = least_miss(job, total, schedule.diffuse)
+  diffuse = first_passing(job, schedule.diffuse, total, minutes => {
+    surface_excess(job, profile_of(job, total, minutes)) <= miss
+  }) else fail Contradiction {}
+
+  if surface_excess(job, profile_of(job, total, diffuse)).abs() > miss { fail Contradiction {} }
+  Schedule { boost: total - diffuse, diffuse }
+}
+
 // Fails with Blocked if no schedule meets both targets.
 pub fn shortest(job: Job) -> Schedule {
-  // **No shorter schedule works,** and nor does one as short that has a longer boost.
-  claim if succeeds {
-    is_ruled_out_below(job, result.boost + result.diffuse, result.diffuse)
-  }
+  // **No shorter schedule works.**
+  claim if succeeds { is_ruled_out_below(job, result.boost + result.diffuse, 0) }
 
   // **An obstacle is named just when it is one.**
   claim if fails Blocked { obstacles } {
@@ -328,13 +360,15 @@ pub fn shortest(job: Job) -> Schedule {
 
   if not obstacles.is_empty() { fail Blocked { obstacles } }
 
-  leapfrog(job, goal_of(job)) else {
+  longest_boost = leapfrog(job, goal_of(job)) else {
     obstacle = surface_obstacle(job)
 
     // Each of these obstacles rests on this. Without the step, its proof takes over a minute.
     prove is_ruled_out_below(job, longest + 1, 0)
     fail Blocked { obstacles: [obstacle] }
   }
+
+  with_nearest_surface(job, longest_boost)
 }
 
 // Why no schedule works, though a run that's all boost is deep enough and rich enough.

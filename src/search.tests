@@ -31,8 +31,9 @@ test "so do jobs that need both stages" {
   expect model.shortest(Job { ..job, max_time: schedule.total() * 1m }) == schedule
 }
 
-test "there's no diffuse if the boost is within the tolerance" {
-  expect shortest(Job { ..gears, max_potential: each(0.75, 0.8, 0.85) }).diffuse == 0
+test "a boost that's within the tolerance gets a diffuse only if that brings the surface nearer" {
+  expect shortest(Job { ..gears, max_potential: each(0.75, 0.8) }).diffuse == 0
+  expect shortest(Job { ..gears, max_potential: 0.85 }).diffuse == 1
 }
 
 test "a schedule may take all of the time allowed, and no more" {
