@@ -207,6 +207,30 @@ test "that's judged on the depth as it's shown" {
   expect Stdout.out.contains("Warning: this case is much deeper") == warns
 }
 
+const per_minute_report: [u8] = embed "../test/diffusion-per-minute.out"
+const centimeters_report: [u8] = embed "../test/transfer-in-cm.out"
+
+test "a figure in the wrong unit keeps its schedule, and gets a warning" {
+  (changes, expected) = each(
+    ("--diffusion 1.5e-3", per_minute_report),
+    ("--transfer 1.3e-5 --max-time 100h", centimeters_report),
+  )
+
+  Env.arguments = gears_with(changes)
+  expect main() == 0 and Stdout.out == expected and Log.lines.is_empty()
+}
+
+test "a refusal warns of such figures too" {
+  Env.arguments = gears_with("--diffusion 2.5e-11 --transfer 1.3e-7")
+  expect main() == 1
+  expect Stdout.out
+    == "No schedule that was tried meets both targets.\n"
+      + "\nThe obstacle is the case depth (0.800 mm to 0.40% carbon, plus a 5% margin).\n"
+      + "Boosting at 1.10% for all of the 12 h 00 min reaches only 0.001 mm.\n"
+      + "\nWarning: --diffusion is usually from 1e-6 to 3e-4 mm²/s. Check its unit.\n"
+      + "Warning: --transfer is usually from 5e-5 to 3e-3 mm/s. Check its unit.\n"
+}
+
 fn command_line(job: Job) -> List<Text> {
   line = "--steel {job.steel} --case-depth {job.case_depth} --case-carbon {job.case_carbon}"
     + " --surface {job.surface} --tolerance {job.tolerance} --margin {job.margin}"
