@@ -388,6 +388,34 @@ test "a deep case's warning begins at the right micron, for any margin" (minutes
   }
 }
 
+// The ends of a range, the floats just outside it, and `usual` in units from tiny to huge.
+fn figures_around(low: F64, usual: F64, high: F64) -> List<F64> {
+  List.filled_by(15, i => usual * 10.0.powi(i - 7))
+    + [low.nextafter(0.0), low, high, high.nextafter(1.0)]
+}
+
+test "a figure is warned of just when it's outside its range, in a schedule or a refusal" {
+  (base, expected_code) = each(
+    (Job { ..model.gears, case_depth: 0.001, case_carbon: 0.201, tolerance: 1 }, 0),
+    (Job { ..model.gears, max_potential: 0.7 }, 1),
+  )
+
+  for diffusion in figures_around(1e-6, 2.5e-5, 3e-4) {
+    for transfer in figures_around(5e-5, 1.3e-4, 3e-3) {
+      lagging = Job { ..base, diffusion, transfer, max_time: 300_000_000h }
+      for job in [lagging, Job { ..lagging, transfer: none }] {
+        (exit_code, text) = run(job)
+        if job.transfer is none { expect exit_code == expected_code }
+        if exit_code == 0 {
+          expect warnings_in(text) == printout.schedule_warnings(text, job)
+        } else {
+          expect exit_code == 1 and warnings_in(text) == printout.refusal_warnings(job)
+        }
+      }
+    }
+  }
+}
+
 test "a job that makes no sense is refused, and the option is named" {
   (option, value) = each(
     ("--surface", "80"),

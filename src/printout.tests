@@ -105,6 +105,22 @@ pub fn schedule_warnings(text: Str, job: Job) -> List<Text> {
     due.push("Warning: this case is much deeper than wanted. Check the tolerance and the step.")
   }
 
+  due + unit_warnings(job)
+}
+
+// The warnings that are due with a refusal.
+pub fn refusal_warnings(job: Job) -> List<Text> { unit_warnings(job) }
+
+fn unit_warnings(job: Job) -> List<Text> {
+  var due = List<Text>()
+  if job.diffusion < 1e-6 or job.diffusion > 3e-4 {
+    due.push("Warning: --diffusion is usually from 1e-6 to 3e-4 mm²/s. Check its unit.")
+  }
+
+  if job.transfer is some(transfer) and (transfer < 5e-5 or transfer > 3e-3) {
+    due.push("Warning: --transfer is usually from 5e-5 to 3e-3 mm/s. Check its unit.")
+  }
+
   due
 }
 
@@ -154,6 +170,7 @@ pub fn check_refusal(text: Str, job: Job) {
     for blame in model.lagging_blame(job) { printout.check_lagging_obstacle(job, blame) }
   }
 
+  printout.check_warnings(refusal_warnings(job))
   expect printout.at == printout.lines.size
 }
 
