@@ -20,7 +20,7 @@ None.
 14. No schedule that's as short, and works, leaves the surface nearer to what I asked for.
 
 ## Other rules
-- The diffusion figure is carbon's diffusion coefficient in mm²/s. Any finite figure above 0 is accepted, with no check on its size.
+- The diffusion figure is carbon's diffusion coefficient in mm²/s. Any finite figure above 0 is accepted, though an unusual one gets a warning.
 - The surface target also caps the richest point under the surface.
 - The furnace's limits are its lowest and highest carbon potential, and its longest run.
 - Only the times are searched, and not the potentials.
@@ -59,5 +59,7 @@ None.
 - With a step of over a minute, a refusal that speaks of "every run" or "no run" gives the step, since a run between the steps may work.
 
 ### Warnings
-They go to standard output, one to a line, in the order below. Together they're one paragraph, between the predicted result and the table. They change no schedule, exit code or obstacle.
+They go to standard output, one to a line, in the order below. Together they're one paragraph, between the predicted result and the table, or last in a refusal. They change no schedule, exit code or obstacle.
 1. A schedule's case depth, as it's shown, is more than 1.25 times the wanted depth with its margin.
+2. `--diffusion` is outside 1e-6 to 3e-4, in a schedule or a refusal. The ends count as inside.
+3. `--transfer` is outside 5e-5 to 3e-3, likewise.

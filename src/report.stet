@@ -115,7 +115,7 @@ pub fn refusal(job: Job, obstacles: [Obstacle]) -> Text {
     text.add("\nThe obstacle is {target(job, obstacle)}.\n{explanation(job, obstacle)}\n")
   }
 
-  text
+  text + warning_paragraph(warning.for_refusal(job))
 }
 
 fn target(job: Job, obstacle: Obstacle) -> Text {
@@ -175,6 +175,8 @@ fn warning_paragraph(warnings: [Warning]) -> Text {
 fn caution(warning: Warning) -> Text {
   match warning {
     :much_too_deep => "this case is much deeper than wanted. Check the tolerance and the step."
+    :unusual_diffusion => "--diffusion is usually from 1e-6 to 3e-4 mm²/s. Check its unit."
+    :unusual_transfer => "--transfer is usually from 5e-5 to 3e-3 mm/s. Check its unit."
   }
 }
 

@@ -1,13 +1,20 @@
 // What could spoil a batch or mislead the heat treater, though the answer to her job is right.
+import ./job { Job }
 import ./plan { Plan }
 import ./profile
 
 pub type Warning =
-  | much_too_deep  // The case could harden a thin part right through.
+  | much_too_deep      // The case could harden a thin part right through.
+  | unusual_diffusion  // The figure may be in the wrong unit.
+  | unusual_transfer   // So may this one.
 
 pub fn for_plan(plan: Plan) -> List<Warning> {
-  if is_much_too_deep(plan) { [:much_too_deep] } else { [] }
+  var warnings = List<Warning>()
+  if is_much_too_deep(plan) { warnings.push(:much_too_deep) }
+  warnings + unusual_figures(plan.job)
 }
+
+pub fn for_refusal(job: Job) -> List<Warning> { unusual_figures(job) }
 
 // Whether the case, as it's shown, is over 125% of the wanted depth with its margin. Both sides are
 // whole numbers, so that rounding can't tip a case that's exactly on the limit.
@@ -15,4 +22,14 @@ fn is_much_too_deep(plan: Plan) -> Bool {
   shown = profile.whole_microns(plan.case_depth)
   wanted = F64(plan.job.case_depth.units)
   shown * 100.0 * 100.0 > wanted * 125.0 * F64(100 + plan.job.margin)
+}
+
+fn unusual_figures(job: Job) -> List<Warning> {
+  var warnings = List<Warning>()
+  if not (1e-6 <= job.diffusion <= 3e-4) { warnings.push(:unusual_diffusion) }
+  if job.transfer is some(transfer) and not (5e-5 <= transfer <= 3e-3) {
+    warnings.push(:unusual_transfer)
+  }
+
+  warnings
 }
