@@ -172,7 +172,8 @@ test "nor does it rule out runs between the steps" {
         + " every run of up to 2 h 10 min\n"
         + "that's deep enough leaves more than 0.85% at or under the surface.\n"
         + "With enough diffusing to lower that, 2 h 10 min reaches only 0.796 mm,\n"
-        + "short of the case depth (0.800 mm to 0.40% carbon, plus a 5% margin).\n",
+        + "short of the case depth (0.800 mm to 0.40% carbon, plus a 5% margin).\n"
+        + "\nWarning: the step is in the way. With --step 1m, a run of 2 h 04 min works.\n",
     ),
     (
       "--transfer 1.3e-4 --case-depth 0.2 --max-time 1h10m --tolerance 0.01",
@@ -180,7 +181,8 @@ test "nor does it rule out runs between the steps" {
       "\nThe obstacle is the surface carbon (0.80%, give or take 0.01%).\n"
         + "Boosting at 1.10% and diffusing at 0.80%, in steps of 0 h 20 min,"
         + " no run of up to 1 h 00 min\n"
-        + "that's deep enough ends on a whole step within so small a tolerance.\n",
+        + "that's deep enough ends on a whole step within so small a tolerance.\n"
+        + "\nWarning: the step is in the way. With --step 1m, a run of 0 h 47 min works.\n",
     ),
   )
 
@@ -229,6 +231,26 @@ test "a refusal warns of such figures too" {
       + "Boosting at 1.10% for all of the 12 h 00 min reaches only 0.001 mm.\n"
       + "\nWarning: --diffusion is usually from 1e-6 to 3e-4 mm²/s. Check its unit.\n"
       + "Warning: --transfer is usually from 5e-5 to 3e-3 mm/s. Check its unit.\n"
+}
+
+test "a refusal says so if the job can be done to the minute" {
+  (changes, expected) = each(
+    (
+      "--case-depth 0.5 --tolerance 0.02 --min-potential 0.9 --transfer 3e-4",
+      "\nThe obstacle is the surface carbon (0.80%, give or take 0.02%).\n"
+        + "The furnace can't go below 0.90%.\n"
+        + "\nWarning: the step is in the way. With --step 1m, a run of 1 h 36 min works.\n",
+    ),
+    (
+      "--max-time 3h50m --transfer 1.3e-4",  // It needs the minutes after the last whole step.
+      "\nThe obstacle is the case depth (0.800 mm to 0.40% carbon, plus a 5% margin).\n"
+        + "Boosting at 1.10% for all of the 3 h 45 min reaches only 0.835 mm.\n"
+        + "\nWarning: the step is in the way. With --step 1m, a run of 3 h 48 min works.\n",
+    ),
+  )
+
+  Env.arguments = gears_with("{changes} --step 15m")
+  expect main() == 1 and Stdout.out == "No schedule that was tried meets both targets.\n{expected}"
 }
 
 fn command_line(job: Job) -> List<Text> {
