@@ -438,6 +438,26 @@ test "a figure is warned of just when it's outside its range, in a schedule or a
   }
 }
 
+test "a refusal's word on the step is borne out by running the job with --step 1m" {
+  var in_the_way = 0, blameless = 0
+  for seed in 0..150 {
+    for job in model.stepped_jobs(u64(seed), 600) {
+      (1, refusal) = run(job) else continue
+      (exit_code, retried) = run(Job { ..job, step: 1m })
+      if exit_code == 0 {
+        total = retried.lines()[3].trim_prefix("  Total    ")
+        expect refusal.contains("With --step 1m, a run of {total} works.")
+        in_the_way += 1
+      } else {
+        expect not refusal.contains("the step is in the way")
+        blameless += 1
+      }
+    }
+  }
+
+  expect in_the_way >= 30 and blameless >= 30
+}
+
 test "a job that makes no sense is refused, and the option is named" {
   (option, value) = each(
     ("--surface", "80"),

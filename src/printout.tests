@@ -109,7 +109,16 @@ pub fn schedule_warnings(text: Str, job: Job) -> List<Text> {
 }
 
 // The warnings that are due with a refusal.
-pub fn refusal_warnings(job: Job) -> List<Text> { unit_warnings(job) }
+pub fn refusal_warnings(job: Job) -> List<Text> {
+  var due = unit_warnings(job)
+  if job.step != 1m and model.shortest_by_total(Job { ..job, step: 1m }) is some(times) {
+    minutes = times.boost + times.diffuse
+    total = "{minutes / 60} h {(minutes % 60).zero_pad(2)} min"
+    due.push("Warning: the step is in the way. With --step 1m, a run of {total} works.")
+  }
+
+  due
+}
 
 fn unit_warnings(job: Job) -> List<Text> {
   var due = List<Text>()
