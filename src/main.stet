@@ -24,6 +24,15 @@ fn print(text: Str, exit_code: u8) -> u8 {
   exit_code
 }
 
+// Prints the job's schedule or its obstacles, and fails if the arithmetic can't be trusted.
+fn answer(job: Job) -> u8 {
+  recommended = plan.recommend(job) catch Blocked(e) {
+    return print(report.refusal(job, e.obstacles, plan.total_to_the_minute(job)), exit_blocked)
+  }
+
+  print(report.recommendation(recommended), exit_answered)
+}
+
 fn distrust(reason: LogLine) -> u8 {
   io.report(exit_untrusted, "carburize: no schedule is offered, because {reason}")
 }
@@ -41,7 +50,11 @@ spec fn is_plan(text: [u8]) -> Bool {
 spec fn is_refusal(text: [u8]) -> Bool {
   any cli.read<Job>(_, _, _, _, _) returned job {
     any search.shortest(asked) failed Blocked { obstacles } {
-      identical(asked, job) and text == report.refusal(job, obstacles).bytes
+      any plan.total_to_the_minute(retried) returned total {
+        identical(asked, job)
+          and identical(retried, job)
+          and text == report.refusal(job, obstacles, total).bytes
+      }
     }
   }
 }
@@ -72,9 +85,8 @@ fn main() -> u8 {
     return print(e.help.map(line => "{line}\n").join(""), exit_answered)
   }
 
-  recommended = plan.recommend(job) catch failure {
-    return match failure {
-      Blocked(e) => print(report.refusal(job, e.obstacles), exit_blocked)
+  answer(job) catch failure {
+    match failure {
       ImpossibleErfc(e) => distrust("erfc({e.z}) returned {e.answer}, which is impossible")
       CarbonOutOfBounds(e) => {
         distrust("carbon came to {e.carbon}% at {e.depth} mm, outside {e.lowest}% to {e.highest}%")
@@ -82,6 +94,4 @@ fn main() -> u8 {
       Contradiction(_) => distrust("the calculated carbon figures contradict each other")
     }
   }
-
-  print(report.recommendation(recommended), exit_answered)
 }

@@ -574,3 +574,23 @@ test "figures that change between the search and the check give no schedule" {
   with Libm = DriftingLibm { true_calls: counter.calls_made } { expect main() == 3 }
   expect Stdout.out == "" and Log.lines is [line] and line.ends_with("contradict each other")
 }
+
+// Answers truly at first, and then with something impossible.
+type FailingLibm { true_calls: Int }
+
+FailingLibm is Libm {
+  fn erfc(edit self, z: F64) -> F64 {
+    @true_calls -= 1
+    if @true_calls < 0 { 2.5 } else { z.erfc() }
+  }
+}
+
+test "an erfc that goes wrong while a refused job is tried to the minute gives no answer" {
+  var counter = DriftingLibm { true_calls: Int.max_value() }
+  job = Job { ..model.gears, max_time: 160m, step: 1h }
+  with Libm = edit counter { expect search.shortest(job) fails Blocked { .. } }
+
+  Env.arguments = command_line(job)
+  with Libm = FailingLibm { true_calls: counter.calls_made } { expect main() == 3 }
+  expect Stdout.out == "" and Log.lines is [line] and line.ends_with("which is impossible")
+}

@@ -67,6 +67,14 @@ pub fn recommend(job: Job) -> Plan {
   Plan.checked(job, search.shortest(job))
 }
 
+// The total that a job which was refused would get with a step of a minute, if it would get one.
+pub fn total_to_the_minute(refused: Job) -> Int? {
+  if refused.step == 1m { return none }
+
+  retried = recommend(Job { ..refused, step: 1m }) catch Blocked(_) { return none }
+  retried.profile.schedule.total()
+}
+
 fn Plan.checked(job: Job, schedule: Schedule) -> Plan {
   claim if succeeds {
     identical(result.job, job) and result.profile.schedule == schedule

@@ -109,13 +109,13 @@ fn surface_assumption(job: Job) -> Str {
   }
 }
 
-pub fn refusal(job: Job, obstacles: [Obstacle]) -> Text {
+pub fn refusal(job: Job, obstacles: [Obstacle], total_to_the_minute: Int?) -> Text {
   var text = "No schedule that was tried meets both targets.\n"
   for obstacle in obstacles {
     text.add("\nThe obstacle is {target(job, obstacle)}.\n{explanation(job, obstacle)}\n")
   }
 
-  text + warning_paragraph(warning.for_refusal(job))
+  text + warning_paragraph(warning.for_refusal(job, total_to_the_minute))
 }
 
 fn target(job: Job, obstacle: Obstacle) -> Text {
@@ -177,6 +177,9 @@ fn caution(warning: Warning) -> Text {
     :much_too_deep => "this case is much deeper than wanted. Check the tolerance and the step."
     :unusual_diffusion => "--diffusion is usually from 1e-6 to 3e-4 mm²/s. Check its unit."
     :unusual_transfer => "--transfer is usually from 5e-5 to 3e-3 mm/s. Check its unit."
+    :step_in_the_way(total) => {
+      "the step is in the way. With --step 1m, a run of {clock(total)} works."
+    }
   }
 }
 

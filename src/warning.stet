@@ -4,9 +4,10 @@ import ./plan { Plan }
 import ./profile
 
 pub type Warning =
-  | much_too_deep      // The case could harden a thin part right through.
-  | unusual_diffusion  // The figure may be in the wrong unit.
-  | unusual_transfer   // So may this one.
+  | much_too_deep         // The case could harden a thin part right through.
+  | unusual_diffusion     // The figure may be in the wrong unit.
+  | unusual_transfer      // So may this one.
+  | step_in_the_way(Int)  // To the minute, the job takes this many.
 
 pub fn for_plan(plan: Plan) -> List<Warning> {
   var warnings = List<Warning>()
@@ -14,7 +15,11 @@ pub fn for_plan(plan: Plan) -> List<Warning> {
   warnings + unusual_figures(plan.job)
 }
 
-pub fn for_refusal(job: Job) -> List<Warning> { unusual_figures(job) }
+pub fn for_refusal(job: Job, total_to_the_minute: Int?) -> List<Warning> {
+  var warnings = unusual_figures(job)
+  if total_to_the_minute is some(total) { warnings.push(:step_in_the_way(total)) }
+  warnings
+}
 
 // Whether the case, as it's shown, is over 125% of the wanted depth with its margin. Both sides are
 // whole numbers, so that rounding can't tip a case that's exactly on the limit.
