@@ -253,6 +253,16 @@ test "a refusal says so if the job can be done to the minute" {
   expect main() == 1 and Stdout.out == "No schedule that was tried meets both targets.\n{expected}"
 }
 
+test "a refusal for lack of time warns of a furnace that's too rich" {
+  Env.arguments = gears_with("--transfer 1.3e-4 --min-potential 1 --max-time 2h")
+  expect main() == 1
+  expect Stdout.out
+    == "No schedule that was tried meets both targets.\n"
+      + "\nThe obstacle is the case depth (0.800 mm to 0.40% carbon, plus a 5% margin).\n"
+      + "Boosting at 1.10% for all of the 2 h 00 min reaches only 0.572 mm.\n"
+      + "\nWarning: the furnace can't go below 1.00%, so a longer run may be too rich.\n"
+}
+
 fn command_line(job: Job) -> List<Text> {
   line = "--steel {job.steel} --case-depth {job.case_depth} --case-carbon {job.case_carbon}"
     + " --surface {job.surface} --tolerance {job.tolerance} --margin {job.margin}"
