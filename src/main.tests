@@ -441,7 +441,7 @@ test "a figure is warned of just when it's outside its range, in a schedule or a
         if exit_code == 0 {
           expect warnings_in(text) == printout.schedule_warnings(text, job)
         } else {
-          expect exit_code == 1 and warnings_in(text) == printout.refusal_warnings(job)
+          expect exit_code == 1 and warnings_in(text) == printout.refusal_warnings(text, job)
         }
       }
     }
@@ -466,6 +466,33 @@ test "a refusal's word on the step is borne out by running the job with --step 1
   }
 
   expect in_the_way >= 30 and blameless >= 30
+}
+
+test "any refusal speaks of the lowest potential once, just when it's above the range" (seed: u64) {
+  for drawn in model.lagging_jobs(seed, 40) + model.stepped_jobs(seed, 40) {
+    top = drawn.surface + drawn.tolerance
+    for min_potential in [top, top + 0.001, top + 0.2] {
+      job = Job { ..drawn, min_potential, max_potential: max(min_potential, drawn.max_potential) }
+      if run(job) is (1, text) {
+        expect text.count("furnace can't go below") == if min_potential == top { 0 } else { 1 }
+      }
+    }
+  }
+}
+
+test "a refusal can have all four of its warnings" {
+  job = Job {
+    ..model.gears,
+    case_depth: 15,
+    min_potential: 0.95,
+    max_time: 110m,
+    step: 1h,
+    diffusion: 2.5e-2,
+    transfer: 4e-3,
+  }
+
+  expect warnings_in(run(job).1).size == 4
+  check_printout(job)
 }
 
 test "a job that makes no sense is refused, and the option is named" {

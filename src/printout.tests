@@ -108,13 +108,21 @@ pub fn schedule_warnings(text: Str, job: Job) -> List<Text> {
   due + unit_warnings(job)
 }
 
-// The warnings that are due with a refusal.
-pub fn refusal_warnings(job: Job) -> List<Text> {
+// The warnings that are due with the obstacles that `text` names.
+pub fn refusal_warnings(text: Str, job: Job) -> List<Text> {
   var due = unit_warnings(job)
   if job.step != 1m and model.shortest_by_total(Job { ..job, step: 1m }) is some(times) {
     minutes = times.boost + times.diffuse
     total = "{minutes / 60} h {(minutes % 60).zero_pad(2)} min"
     due.push("Warning: the step is in the way. With --step 1m, a run of {total} works.")
+  }
+
+  if job.min_potential - job.surface > job.tolerance
+      and not text.contains("\nThe furnace can't go below") {
+    lowest = F64(job.min_potential).to_fixed(3)
+    due.push(
+      "Warning: the furnace can't go below {lowest.trim_suffix("0")}%, so a longer run may be too rich."
+    )
   }
 
   due
@@ -179,7 +187,7 @@ pub fn check_refusal(text: Str, job: Job) {
     for blame in model.lagging_blame(job) { printout.check_lagging_obstacle(job, blame) }
   }
 
-  printout.check_warnings(refusal_warnings(job))
+  printout.check_warnings(refusal_warnings(text, job))
   expect printout.at == printout.lines.size
 }
 
