@@ -64,3 +64,4 @@ They go to standard output, one to a line, in the order below. Together they're 
 2. `--diffusion` is outside 1e-6 to 3e-4, in a schedule or a refusal. The ends count as inside.
 3. `--transfer` is outside 5e-5 to 3e-3, likewise.
 4. A refused job would get a schedule with `--step 1m`, whose total is given. That run may use the minutes after the last whole step. If the arithmetic can't be trusted while it's tried, that's the error, with exit code 3 and no refusal.
+5. A refused job's lowest potential is above the surface's range, and no obstacle blames it. A schedule doesn't get this warning.

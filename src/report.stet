@@ -20,7 +20,7 @@ pub fn recommendation(plan: Plan) -> Text {
     depth == plan.case_depth and depth >= plan.job.wanted_depth()
   }
 
-  predicted = results(plan) + warning_paragraph(warning.for_plan(plan))
+  predicted = results(plan) + warning_paragraph(plan.job, warning.for_plan(plan))
   [times(plan), predicted, carbon_table(plan), assumptions(plan.job)].join("\n")
 }
 
@@ -115,7 +115,7 @@ pub fn refusal(job: Job, obstacles: [Obstacle], total_to_the_minute: Int?) -> Te
     text.add("\nThe obstacle is {target(job, obstacle)}.\n{explanation(job, obstacle)}\n")
   }
 
-  text + warning_paragraph(warning.for_refusal(job, total_to_the_minute))
+  text + warning_paragraph(job, warning.for_refusal(job, obstacles, total_to_the_minute))
 }
 
 fn target(job: Job, obstacle: Obstacle) -> Text {
@@ -167,18 +167,21 @@ fn runs_tried(job: Job) -> Text {
 }
 
 // It begins with a blank line, and is empty if there's nothing to warn of.
-fn warning_paragraph(warnings: [Warning]) -> Text {
+fn warning_paragraph(job: Job, warnings: [Warning]) -> Text {
   if warnings.is_empty() { return "" }
-  "\n" + warnings.map(warning => "Warning: {caution(warning)}\n").join("")
+  "\n" + warnings.map(warning => "Warning: {caution(job, warning)}\n").join("")
 }
 
-fn caution(warning: Warning) -> Text {
+fn caution(job: Job, warning: Warning) -> Text {
   match warning {
     :much_too_deep => "this case is much deeper than wanted. Check the tolerance and the step."
     :unusual_diffusion => "--diffusion is usually from 1e-6 to 3e-4 mm²/s. Check its unit."
     :unusual_transfer => "--transfer is usually from 5e-5 to 3e-3 mm/s. Check its unit."
     :step_in_the_way(total) => {
       "the step is in the way. With --step 1m, a run of {clock(total)} works."
+    }
+    :rich_furnace => {
+      "the furnace can't go below {level(job.min_potential)}, so a longer run may be too rich."
     }
   }
 }

@@ -2,12 +2,14 @@
 import ./job { Job }
 import ./plan { Plan }
 import ./profile
+import ./search { Obstacle }
 
 pub type Warning =
   | much_too_deep         // The case could harden a thin part right through.
   | unusual_diffusion     // The figure may be in the wrong unit.
   | unusual_transfer      // So may this one.
   | step_in_the_way(Int)  // To the minute, the job takes this many.
+  | rich_furnace          // Its lowest potential is above the surface's range, but isn't blamed.
 
 pub fn for_plan(plan: Plan) -> List<Warning> {
   var warnings = List<Warning>()
@@ -15,9 +17,13 @@ pub fn for_plan(plan: Plan) -> List<Warning> {
   warnings + unusual_figures(plan.job)
 }
 
-pub fn for_refusal(job: Job, total_to_the_minute: Int?) -> List<Warning> {
+pub fn for_refusal(job: Job, obstacles: [Obstacle], total_to_the_minute: Int?) -> List<Warning> {
   var warnings = unusual_figures(job)
   if total_to_the_minute is some(total) { warnings.push(:step_in_the_way(total)) }
+  if job.min_potential > job.richest_surface() and not obstacles.has(:furnace_too_rich) {
+    warnings.push(:rich_furnace)
+  }
+
   warnings
 }
 
