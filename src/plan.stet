@@ -61,6 +61,8 @@ pub fn recommend(job: Job) -> Plan {
     search.is_ruled_out_below(job, times.boost + times.diffuse, 0)
   }
 
+  claim if succeeds { search.is_nearest(job, result.profile.schedule) }
+
   // One bad figure is enough to offer nothing, even if it was for times that the search dropped.
   claim if succeeds or fails Blocked { .. } { is_every_figure_possible() }
 

@@ -147,6 +147,62 @@ spec fn is_ruled_out_for(job: Job, goal: Goal, min_total: Int, min_diffuse: Int)
   }
 }
 
+// A run as long, with at least as much diffuse, was read, and its surface is at least so many
+// millionths of a percent above the wanted carbon.
+spec fn is_known_above_by(job: Job, total: Int, diffuse: Int, millionths: Int) -> Bool {
+  any Profile.read(tried, _) returned reading {
+    tried.conditions == job.conditions()
+      and tried.schedule.boost + tried.schedule.diffuse == total
+      and tried.schedule.diffuse >= diffuse
+      and reading.depth == 0.0
+      and reading.carbon.units - job.surface.units >= millionths
+  }
+}
+
+// One with at most as much diffuse was read, and its surface is at least that far below.
+spec fn is_known_below_by(job: Job, total: Int, diffuse: Int, millionths: Int) -> Bool {
+  any Profile.read(tried, _) returned reading {
+    tried.conditions == job.conditions()
+      and tried.schedule.boost + tried.schedule.diffuse == total
+      and tried.schedule.diffuse <= diffuse
+      and reading.depth == 0.0
+      and job.surface.units - reading.carbon.units >= millionths
+  }
+}
+
+spec fn is_known_to_miss_by(job: Job, total: Int, diffuse: Int, millionths: Int) -> Bool {
+  is_known_above_by(job, total, diffuse, millionths)
+    or is_known_below_by(job, total, diffuse, millionths)
+}
+
+// Every schedule as long as this one, whose diffuse is whole steps and `min_diffuse` or more, is
+// too shallow or has a surface that's no nearer. If it has a longer boost, its surface is further
+// away.
+spec fn is_nearest_from(job: Job, schedule: Schedule, min_diffuse: Int) -> Bool {
+  total = schedule.boost + schedule.diffuse
+  any Profile.read(tried, _) returned surface {
+    miss = (surface.carbon.units - job.surface.units).abs()
+    tried.conditions == job.conditions()
+      and tried.schedule == schedule
+      and surface.depth == 0.0
+      and every diffuse in min_diffuse..=total {
+        if job.is_whole_steps(diffuse) {
+          least = if diffuse < schedule.diffuse { miss + 1 } else { miss }
+          is_known_too_shallow(job, total, diffuse)
+            or is_known_to_miss_by(job, total, diffuse, least)
+        }
+      }
+  }
+}
+
+// The same, for all that work: those that diffuse for less than the first one found are ruled out.
+pub spec fn is_nearest(job: Job, schedule: Schedule) -> Bool {
+  any with_nearest_surface(_, first) returned _ {
+    is_ruled_out_below(job, schedule.boost + schedule.diffuse, first.diffuse)
+      and is_nearest_from(job, schedule, first.diffuse)
+  }
+}
+
 // The first time in low..=high that's whole steps and passes, given that all those after it do too.
 fn first_passing<E>(job: Job, low: Size, high: Size, passes: fn(Size) -> Bool fails E) -> Size? {
   require low <= high, job.is_whole_steps(low), job.is_whole_steps(high)
@@ -229,6 +285,17 @@ fn leapfrog(job: Job, goal: Goal) -> Schedule? {
 // How near to the wanted carbon a run of `total` can leave the surface, while it's deep enough. It
 // diffuses for `at_least` minutes, which has to be deep enough, or for more.
 fn least_miss(job: Job, total: Size, at_least: Size) -> Percent {
+  claim if succeeds {
+    every diffuse in at_least..=total {
+      if job.is_whole_steps(diffuse) {
+        is_known_too_shallow(job, total, diffuse)
+          or is_known_to_miss_by(job, total, diffuse, result.units)
+      }
+    }
+  }
+
+  claim if succeeds { is_every_figure_possible() }
+
   too_long = first_passing(job, at_least, total, minutes => {
     profile = profile_of(job, total, minutes)
     surface_excess(job, profile) < 0 or not is_deep_enough(job, profile)
@@ -243,15 +310,36 @@ fn least_miss(job: Job, total: Size, at_least: Size) -> Percent {
   if is_deep_enough(job, leaner) { min(above, below) } else { above }
 }
 
+// The least diffuse, of `at_least` minutes or more, that leaves the surface at most `miss` above
+// the wanted carbon.
+fn least_diffuse_within(job: Job, total: Size, at_least: Size, miss: Percent) -> Size {
+  claim if succeeds {
+    at_least <= result <= total
+      and job.is_whole_steps(result)
+      and (result == at_least
+        or is_known_above_by(job, total, result - job.step_minutes(), miss.units + 1))
+  }
+
+  claim if succeeds { is_every_figure_possible() }
+
+  first_passing(job, at_least, total, minutes => {
+    surface_excess(job, profile_of(job, total, minutes)) <= miss
+  }) else fail Contradiction {}
+}
+
 // Turns the boost of a schedule that works into diffuse, just until its surface is as near as it
 // can get. That adds no carbon, and a nearer surface is still in its range, so the result works.
 fn with_nearest_surface(job: Job, schedule: Schedule) -> Schedule {
+  claim if succeeds {
+    result.boost + result.diffuse == schedule.boost + schedule.diffuse
+  }
+
+  claim if succeeds { is_nearest_from(job, result, schedule.diffuse) }
+  claim if succeeds { is_every_figure_possible() }
+
   total = schedule.total()
   miss = least_miss(job, total, schedule.diffuse)
-  diffuse = first_passing(job, schedule.diffuse, total, minutes => {
-    surface_excess(job, profile_of(job, total, minutes)) <= miss
-  }) else fail Contradiction {}
-
+  diffuse = least_diffuse_within(job, total, schedule.diffuse, miss)
   if surface_excess(job, profile_of(job, total, diffuse)).abs() > miss { fail Contradiction {} }
   Schedule { boost: total - diffuse, diffuse }
 }
@@ -260,6 +348,9 @@ fn with_nearest_surface(job: Job, schedule: Schedule) -> Schedule {
 pub fn shortest(job: Job) -> Schedule {
   // **No shorter schedule works.**
   claim if succeeds { is_ruled_out_below(job, result.boost + result.diffuse, 0) }
+
+  // **None that's as short, and works, has a nearer surface,** or one as near and a longer boost.
+  claim if succeeds { is_nearest(job, result) }
 
   // **An obstacle is named just when it is one.**
   claim if fails Blocked { obstacles } {
@@ -368,7 +459,11 @@ pub fn shortest(job: Job) -> Schedule {
     fail Blocked { obstacles: [obstacle] }
   }
 
-  with_nearest_surface(job, longest_boost)
+  nearest = with_nearest_surface(job, longest_boost)
+  prove is_ruled_out_below(job, nearest.boost + nearest.diffuse, longest_boost.diffuse)
+  prove is_nearest_from(job, nearest, longest_boost.diffuse)
+  prove is_nearest(job, nearest)
+  nearest
 }
 
 // Why no schedule works, though a run that's all boost is deep enough and rich enough.
