@@ -71,6 +71,18 @@ pub fn recommend(job: Job) -> Plan {
 
 // The total that a job which was refused would get with a step of a minute, if it would get one.
 pub fn total_to_the_minute(refused: Job) -> Int? {
+  claim before recommend(tried) { identical(tried, Job { ..refused, step: 1m }) }
+
+  // **A total that's given passed every check,** and none is given only if there's none.
+  claim if succeeds {
+    match result {
+      some(total) => any recommend(_) returned plan { plan.profile.schedule.total() == total }
+      none => refused.step == 1m or recommend failed Blocked { .. }
+    }
+  }
+
+  claim if succeeds { is_every_figure_possible() }
+
   if refused.step == 1m { return none }
 
   retried = recommend(Job { ..refused, step: 1m }) catch Blocked(_) { return none }

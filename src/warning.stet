@@ -12,12 +12,27 @@ pub type Warning =
   | rich_furnace          // Its lowest potential is above the surface's range, but isn't blamed.
 
 pub fn for_plan(plan: Plan) -> List<Warning> {
+  claim result.has(:much_too_deep) == is_much_too_deep(plan)
+  claim not result.any(warning => warning is :step_in_the_way(_) | :rich_furnace)
+
   var warnings = List<Warning>()
   if is_much_too_deep(plan) { warnings.push(:much_too_deep) }
   warnings + unusual_figures(plan.job)
 }
 
 pub fn for_refusal(job: Job, obstacles: [Obstacle], total_to_the_minute: Int?) -> List<Warning> {
+  claim not result.has(:much_too_deep)
+  claim every total: Int {
+    result.has(:step_in_the_way(total)) == (total_to_the_minute == total)
+  }
+
+  // **A furnace that's too rich is blamed or warned of,** but not both.
+  claim if job.min_potential - job.surface > job.tolerance {
+    result.has(:rich_furnace) != obstacles.has(:furnace_too_rich)
+  } else {
+    not result.has(:rich_furnace)
+  }
+
   var warnings = unusual_figures(job)
   if total_to_the_minute is some(total) { warnings.push(:step_in_the_way(total)) }
   if job.min_potential > job.richest_surface() and not obstacles.has(:furnace_too_rich) {
@@ -30,8 +45,17 @@ pub fn for_refusal(job: Job, obstacles: [Obstacle], total_to_the_minute: Int?) -
 // Whether the case, as it's shown, is over 125% of the wanted depth with its margin. Both sides are
 // whole numbers, so that rounding can't tip a case that's exactly on the limit.
 fn is_much_too_deep(plan: Plan) -> Bool {
+  // **The limit is a quarter past the depth that's aimed for,** to within a part in a million.
+  claim if profile.whole_microns(plan.case_depth) > 1250.001 * plan.job.aimed_depth() { result }
+  claim if result {
+    profile.whole_microns(plan.case_depth) > 1249.999 * plan.job.aimed_depth()
+  }
+
   shown = profile.whole_microns(plan.case_depth)
   wanted = F64(plan.job.case_depth.units)
+  spec limit = wanted * 125.0 * F64(100 + plan.job.margin)
+  prove (wanted - 1000.0 * plan.job.wanted_depth()).abs() <= 1e-12 * wanted
+  prove (limit - 12500000.0 * plan.job.aimed_depth()).abs() <= 1e-9 * limit
   shown * 100.0 * 100.0 > wanted * 125.0 * F64(100 + plan.job.margin)
 }
 
