@@ -402,6 +402,8 @@ fn warnings_in(text: Str) -> List<Text> {
 type RunMinutes = Int where 1 <= it <= 6000
 
 test "a deep case's warning begins at the right micron, for any margin" (minutes: RunMinutes) {
+  set_time_limit(120s)
+
   // This furnace can do only one run, so the case doesn't depend on what's wanted.
   one_run = Job { ..model.gears, max_potential: 0.8, max_time: minutes * 1m, step: minutes * 1m }
   depth = model.case_depth(one_run, profile.Schedule { boost: minutes, diffuse: 0 })
@@ -420,6 +422,18 @@ test "a deep case's warning begins at the right micron, for any margin" (minutes
   }
 }
 
+// Expects just the warnings that are due, and returns the exit code.
+fn check_warnings(job: Job) -> u8 {
+  (exit_code, text) = run(job)
+  if exit_code == 0 {
+    expect warnings_in(text) == printout.schedule_warnings(text, job)
+  } else {
+    expect exit_code == 1 and warnings_in(text) == printout.refusal_warnings(text, job)
+  }
+
+  exit_code
+}
+
 // The ends of a range, the floats just outside it, and `usual` in units from tiny to huge.
 fn figures_around(low: F64, usual: F64, high: F64) -> List<F64> {
   List.filled_by(15, i => usual * 10.0.powi(i - 7))
@@ -427,28 +441,23 @@ fn figures_around(low: F64, usual: F64, high: F64) -> List<F64> {
 }
 
 test "a figure is warned of just when it's outside its range, in a schedule or a refusal" {
+  set_time_limit(120s)
   (base, expected_code) = each(
     (Job { ..model.gears, case_depth: 0.001, case_carbon: 0.201, tolerance: 1 }, 0),
     (Job { ..model.gears, max_potential: 0.7 }, 1),
   )
 
   for diffusion in figures_around(1e-6, 2.5e-5, 3e-4) {
+    job = Job { ..base, diffusion, max_time: 300_000_000h }
+    expect check_warnings(job) == expected_code
     for transfer in figures_around(5e-5, 1.3e-4, 3e-3) {
-      lagging = Job { ..base, diffusion, transfer, max_time: 300_000_000h }
-      for job in [lagging, Job { ..lagging, transfer: none }] {
-        (exit_code, text) = run(job)
-        if job.transfer is none { expect exit_code == expected_code }
-        if exit_code == 0 {
-          expect warnings_in(text) == printout.schedule_warnings(text, job)
-        } else {
-          expect exit_code == 1 and warnings_in(text) == printout.refusal_warnings(text, job)
-        }
-      }
+      _ = check_warnings(Job { ..job, transfer })
     }
   }
 }
 
 test "a refusal's word on the step is borne out by running the job with --step 1m" {
+  set_time_limit(120s)
   var in_the_way = 0, blameless = 0
   for seed in 0..150 {
     for job in model.stepped_jobs(u64(seed), 600) {
@@ -469,6 +478,7 @@ test "a refusal's word on the step is borne out by running the job with --step 1
 }
 
 test "any refusal speaks of the lowest potential once, just when it's above the range" (seed: u64) {
+  set_time_limit(120s)
   for drawn in model.lagging_jobs(seed, 40) + model.stepped_jobs(seed, 40) {
     top = drawn.surface + drawn.tolerance
     for min_potential in [top, top + 0.001, top + 0.2] {

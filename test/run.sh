@@ -51,6 +51,8 @@ output=out
 # The extremes: a run of thousands of years, and the largest and smallest diffusion figures.
 expect_exit 0 --max-time 300000000h --case-depth 5000
 expect_exit 0 --diffusion 1.7e308
+expect_text out 'Warning: this case is much deeper'
+expect_text out 'Warning: --diffusion is usually'
 expect_exit 1 --max-time 300000000h --diffusion 5e-324
 
 # The slowest search: the levels are as close as they can be, so each round gains very little.
@@ -74,3 +76,11 @@ expect_exit 0 --max-time 300000000h --step 300000000h
 expect_exit 0 --max-time 300000000h --step 300000000h --transfer 1.3e-4
 expect_exit 0 --max-time 300000000h --case-depth 3000 --case-carbon 0.201 --surface 0.202 \
   --tolerance 0 --min-potential 0 --max-potential 2.11 --transfer 1.3e-4 --step 7m
+
+# A huge step is refused at once, and then the slowest search is made to the minute.
+expect_exit 1 --max-time 300000000h --case-depth 4000 --case-carbon 0.201 --surface 0.202 \
+  --tolerance 0 --min-potential 0 --max-potential 2.11 --transfer 1.3e-4 --step 150000001h
+expect_text out 'Warning: the step is in the way'
+
+# The widest range leaves the most schedules to choose the nearest surface from.
+expect_exit 0 --max-time 300000000h --case-depth 5000 --tolerance 2.11 --transfer 1.3e-4
