@@ -38,3 +38,6 @@ As above, these keep to README.md and NOTES.md, the worst is first, and the opti
 9. **With lag, `--tolerance 0` runs on until a minute happens to match to a millionth of a percent.** `--transfer 1.3e-4 --tolerance 0.001` takes 3 h 49 min and gives 0.844 mm. With `--tolerance 0` it takes 11 h 32 min and gives 1.581 mm, and with `--step 5m --max-time 100h` as well, 21 h 40 min and 2.229 mm. Nothing says why. This is another way into gap 1. Should a tolerance of 0 be refused with `--transfer`, or be judged on the three places that are shown?
 10. **A refusal can point at the time when more time won't help.** `--transfer 1.3e-4 --min-potential 1 --max-time 2h` blames only the depth that 2 hours reach. With `--max-time 1000h` it's still refused, now because the furnace can't go below 1.00%. Without `--transfer`, the first refusal names both.
 11. **An option that's given twice takes its last value, with no warning.** `--case-depth 0.3 --case-depth 1.2` plans for 1.2 mm. The printout does show the depth that was used, but it wouldn't show a second `--diffusion` or `--transfer`. Neither README.md nor NOTES.md gives this rule, and test/run.sh relies on it.
+
+## The owner's answer
+Gaps 1, 2, 4 and 10 now get warnings, and gap 8 is settled by choosing the nearest surface. The others stand as the program has them.
