@@ -460,6 +460,8 @@ pub fn shortest(job: Job) -> Schedule {
   }
 
   nearest = with_nearest_surface(job, longest_boost)
+
+  // Less diffuse than `longest_boost` has was ruled out on the way to it, and more is no nearer.
   prove is_ruled_out_below(job, nearest.boost + nearest.diffuse, longest_boost.diffuse)
   prove is_nearest_from(job, nearest, longest_boost.diffuse)
   prove is_nearest(job, nearest)

@@ -53,6 +53,8 @@ fn is_much_too_deep(plan: Plan) -> Bool {
 
   shown = profile.whole_microns(plan.case_depth)
   wanted = F64(plan.job.case_depth.units)
+
+  // These tie the whole numbers to the aimed depth.
   spec limit = wanted * 125.0 * F64(100 + plan.job.margin)
   prove (wanted - 1000.0 * plan.job.wanted_depth()).abs() <= 1e-12 * wanted
   prove (limit - 12500000.0 * plan.job.aimed_depth()).abs() <= 1e-9 * limit
