@@ -1,6 +1,6 @@
 import system { FakeEnv, FakeLog, FakeStdout }
 import ./erfc { Libm }
-import ./job { Millimeters }
+import ./job { Margin, Millimeters }
 import ./model { Blame, SmallJob }
 import ./printout
 import ./search
@@ -401,26 +401,29 @@ fn warnings_in(text: Str) -> List<Text> {
 
 type RunMinutes = Int where 1 <= it <= 6000
 
-test "a deep case's warning begins at the right micron, for any margin" (minutes: RunMinutes) {
-  set_time_limit(120s)
-
+// Tries wanted depths on each side of the one at which a run of `minutes` is much too deep.
+fn check_deep_edge(minutes: RunMinutes, margin: Margin) {
   // This furnace can do only one run, so the case doesn't depend on what's wanted.
   one_run = Job { ..model.gears, max_potential: 0.8, max_time: minutes * 1m, step: minutes * 1m }
   depth = model.case_depth(one_run, profile.Schedule { boost: minutes, diffuse: 0 })
-  for margin in 0..=100 {
-    edge = (1000.0 * depth / 1.25 / (1.0 + F64(margin) / 100.0)).to_int() else panic("it's small")
+  edge = (1000.0 * depth / 1.25 / (1.0 + F64(margin) / 100.0)).to_int() else panic("it's small")
 
-    var counts = List<Int>()
-    for microns in edge - 2..=edge + 1 {
-      job = Job { ..one_run, case_depth: Millimeters.units(microns), margin }
-      (exit_code, text) = run(job)
-      expect exit_code == 0 and warnings_in(text) == printout.schedule_warnings(text, job)
-      counts.push(warnings_in(text).size)
-    }
-
-    expect counts.first() == 1 and counts.last() == 0
+  var counts = List<Int>()
+  for microns in edge - 2..=edge + 1 {
+    job = Job { ..one_run, case_depth: Millimeters.units(microns), margin }
+    (exit_code, text) = run(job)
+    expect exit_code == 0 and warnings_in(text) == printout.schedule_warnings(text, job)
+    counts.push(warnings_in(text).size)
   }
+
+  expect counts.first() == 1 and counts.last() == 0
 }
+
+test "a deep case's warning begins at the right micron, for any margin" {
+  check_deep_edge(each(1, 45, 600, 6000), each(0..=100))
+}
+
+test "and after any run" (minutes: RunMinutes, margin: Margin) { check_deep_edge(minutes, margin) }
 
 // Expects just the warnings that are due, and returns the exit code.
 fn check_warnings(job: Job) -> u8 {
