@@ -7,7 +7,7 @@ Finds the shortest boost and diffuse times, to the minute or in your furnace's s
     tmp/main --steel 8620 --case-depth 0.8 --surface 0.8 \
       --min-potential 0.6 --max-potential 1.1 --max-time 12h --diffusion 2.5e-5
 
-That prints [test/gears.out](test/gears.out), which begins:
+That prints [test/printouts/gears.out](test/printouts/gears.out), which begins:
 
     Recommended schedule for steel with 0.20% carbon
       Boost    2 h 30 min at a carbon potential of 1.10%
@@ -21,8 +21,8 @@ Carbon is in percent by weight, and depths are in mm. `--diffusion` is the diffu
 | `--case-carbon` | 0.4 | The case ends where carbon falls below this. |
 | `--tolerance` | 0.05 | The surface may be this far from `--surface`, and nothing under it may be richer than that allows. |
 | `--margin` | 5 | It aims this many percent deeper. 5 keeps the depth if the diffusion figure is 10% too high. |
-| `--transfer` | none | The shop's carbon transfer coefficient in mm/s, such as `1.3e-4`. With it, the surface lags behind the furnace, and the gears take [3 h 48 min](test/lagging-gears.out). |
-| `--step` | 1m | The boost and the diffuse each last a whole number of these. It's whole minutes, up to the longest run. With `5m`, the gears take [2 h 40 min](test/stepped-gears.out). |
+| `--transfer` | none | The shop's carbon transfer coefficient in mm/s, such as `1.3e-4`. With it, the surface lags behind the furnace, and the gears take [3 h 48 min](test/printouts/lagging-gears.out). |
+| `--step` | 1m | The boost and the diffuse each last a whole number of these. It's whole minutes, up to the longest run. With `5m`, the gears take [2 h 40 min](test/printouts/stepped-gears.out). |
 
 It exits with 0 for a schedule or the help, 1 for an obstacle, 2 for a mistake in the options, 3 if the arithmetic can't be trusted, and 4 if the output couldn't be written. It also exits with 2 if main.foreign is missing, and with 101 if the C library crashes.
 

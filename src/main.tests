@@ -11,49 +11,46 @@ with Env = FakeEnv.new(), Log = FakeLog.new(), Stdout, Console = FakeStdout.new(
 const gears = "--steel 0.2 --case-depth 0.8 --surface 0.8 --min-potential 0.6 --max-potential 1.1"
   + " --max-time 12h --diffusion 2.5e-5"
 
-const gears_report: [u8] = embed "../test/gears.out"
-
 // The gears' command line, where `changes` override its options.
 fn gears_with(changes: Str) -> List<Text> { "{gears} {changes}".words().map(word => Text(word)) }
 
-test "the gears get times, a table and the assumptions" {
-  Env.arguments = gears_with(each("", "--steel 8620", "--steel 8620 --step 1m"))
-  expect main() == 0 and Stdout.out == gears_report and Log.lines.is_empty()
-}
+const saved_printouts = embed "../test/printouts/"
 
-const lagging_gears_report: [u8] = embed "../test/lagging-gears.out"
-const thin_case_report: [u8] = embed "../test/lagging-thin-case.out"
-const rich_furnace_report: [u8] = embed "../test/lagging-rich-furnace.out"
-const deep_case_report: [u8] = embed "../test/lagging-deep-case.out"
+test "each sample job gets exactly its saved printout" {
+  (name, changes) = each(
+    ("gears", each("", "--steel 8620", "--steel 8620 --step 1m")),
+    ("own-case-carbon", "--steel 16MnCr5 --case-depth 0.6 --case-carbon 0.35 --margin 10"),
+    ("no-boost", "--steel 8620 --case-depth 0.05"),
+    ("rich-diffuse", "--steel 0.165 --min-potential 0.83 --case-depth 1.2"),
 
-test "with a transfer coefficient, the times and figures are those of a lagging surface" {
-  (changes, expected) = each(
-    ("", lagging_gears_report),
-    ("--case-depth 0.2", thin_case_report),  // It runs on until the surface is rich enough.
-    ("--case-depth 0.5 --min-potential 0.95", rich_furnace_report),  // It stops in time.
-    ("--case-depth 3 --max-potential 1.2 --max-time 60h --transfer 4e-4", deep_case_report),
+    // With lag, a thin case runs on until its surface is rich enough, and a furnace that's too rich
+    // stops in time.
+    ("lagging-gears", "--steel 8620 --transfer 1.3e-4"),
+    ("lagging-thin-case", "--steel 8620 --transfer 1.3e-4 --case-depth 0.2"),
+    (
+      "lagging-rich-furnace",
+      "--steel 8620 --transfer 1.3e-4 --case-depth 0.5 --min-potential 0.95",
+    ),
+    (
+      "lagging-deep-case",
+      "--steel 8620 --transfer 4e-4 --case-depth 3 --max-potential 1.2 --max-time 60h",
+    ),
+
+    // In steps, the figures are for the times that can be set. The low boost has time to diffuse.
+    ("stepped-gears", each("--steel 8620 --step 5m", "--steel 8620 --step 300s")),
+    ("stepped-lagging-gears", "--steel 8620 --step 5m --transfer 1.3e-4"),
+    ("stepped-thin-case", "--steel 8620 --step 15m --transfer 1.3e-4 --case-depth 0.2"),
+    ("stepped-low-boost", "--steel 8620 --step 15m --max-potential 0.85"),
+
+    // These keep their schedules, and get a warning.
+    ("too-deep", "--case-depth 0.2 --tolerance 0.01 --transfer 1.3e-4 --step 15m"),
+    ("diffusion-per-minute", "--diffusion 1.5e-3"),
+    ("transfer-in-cm", "--transfer 1.3e-5 --max-time 100h"),
   )
 
-  Env.arguments = gears_with("--steel 8620 --transfer 1.3e-4 {changes}")
-  expect main() == 0 and Stdout.out == expected and Log.lines.is_empty()
-}
-
-const stepped_gears_report: [u8] = embed "../test/stepped-gears.out"
-const stepped_lagging_report: [u8] = embed "../test/stepped-lagging-gears.out"
-const stepped_thin_case_report: [u8] = embed "../test/stepped-thin-case.out"
-const stepped_low_boost_report: [u8] = embed "../test/stepped-low-boost.out"
-
-test "with a step, the times are whole steps, and the figures are for those times" {
-  (changes, expected) = each(
-    ("--step 5m", stepped_gears_report),
-    ("--step 300s", stepped_gears_report),
-    ("--transfer 1.3e-4 --step 5m", stepped_lagging_report),
-    ("--case-depth 0.2 --transfer 1.3e-4 --step 15m", stepped_thin_case_report),
-    ("--max-potential 0.85 --step 15m", stepped_low_boost_report),  // It has time to diffuse.
-  )
-
-  Env.arguments = gears_with("--steel 8620 {changes}")
-  expect main() == 0 and Stdout.out == expected and Log.lines.is_empty()
+  saved = saved_printouts.first_where(file => file.0 == "{name}.out") else panic("it's saved")
+  Env.arguments = gears_with(changes)
+  expect main() == 0 and Stdout.out == saved.1 and Log.lines.is_empty()
 }
 
 test "a refusal is for the longest run that's whole steps" {
@@ -93,14 +90,20 @@ test "each obstacle is named and explained" {
       "--max-time 1h",
       "{depth}Boosting at 1.10% for all of the 1 h 00 min reaches only 0.517 mm.\n",
     ),
+    ("--max-potential 0.7", "{surface}The furnace can't go above 0.70%.\n"),
     ("--min-potential 0.9", "{surface}The furnace can't go below 0.90%.\n"),
+    (
+      "--max-time 1h --min-potential 0.9",
+      "{depth}Boosting at 1.10% for all of the 1 h 00 min reaches only 0.517 mm.\n"
+        + "{surface}The furnace can't go below 0.90%.\n",
+    ),
     (
       "--max-time 1h --max-potential 0.7",
       "{depth}Boosting at 0.70% for all of the 1 h 00 min reaches only 0.357 mm.\n"
         + "{surface}The furnace can't go above 0.70%.\n",
     ),
     (
-      "--max-time 123m --max-potential 1.4",
+      "--max-time 123m --max-potential 1.4",  // It's refused only for want of the margin.
       "{surface}Boosting at 1.40% and diffusing at 0.80%, every run of up to 2 h 03 min\n"
         + "that's deep enough leaves more than 0.85% at or under the surface.\n"
         + "With enough diffusing to lower that, 2 h 03 min reaches only 0.839 mm,\n"
@@ -141,12 +144,6 @@ test "so is each obstacle to a lagging surface" {
 
   Env.arguments = gears_with("--steel 8620 --transfer 1.3e-4 {changes}")
   expect main() == 1 and Stdout.out == "No schedule that was tried meets both targets.\n{expected}"
-}
-
-test "a refusal that's only for want of the margin shows the margin" {
-  Env.arguments = gears_with("--max-time 123m --max-potential 1.4")
-  expect main() == 1 and Stdout.out.contains("reaches only 0.839 mm")
-  expect Stdout.out.contains("0.800 mm to 0.40% carbon, plus a 5% margin")
 }
 
 test "a refusal doesn't rule out runs at a potential that it never tried" {
@@ -194,14 +191,7 @@ test "nor does it rule out runs between the steps" {
   expect main() == 0
 }
 
-const too_deep_report: [u8] = embed "../test/too-deep.out"
-
-test "a case that's far too deep keeps its schedule, and gets a warning" {
-  Env.arguments = gears_with("--case-depth 0.2 --tolerance 0.01 --transfer 1.3e-4 --step 15m")
-  expect main() == 0 and Stdout.out == too_deep_report and Log.lines.is_empty()
-}
-
-test "that's judged on the depth as it's shown" {
+test "a deep case's warning is judged on the depth as it's shown" {
   // The first is 1.0009 mm before it's rounded down.
   (diffusion, shown, warns) = each(("1.239e-5", "1.000", false), ("1.24e-5", "1.001", true))
   Env.arguments = gears_with("--margin 0 --step 12h --diffusion {diffusion}")
@@ -209,20 +199,7 @@ test "that's judged on the depth as it's shown" {
   expect Stdout.out.contains("Warning: this case is much deeper") == warns
 }
 
-const per_minute_report: [u8] = embed "../test/diffusion-per-minute.out"
-const centimeters_report: [u8] = embed "../test/transfer-in-cm.out"
-
-test "a figure in the wrong unit keeps its schedule, and gets a warning" {
-  (changes, expected) = each(
-    ("--diffusion 1.5e-3", per_minute_report),
-    ("--transfer 1.3e-5 --max-time 100h", centimeters_report),
-  )
-
-  Env.arguments = gears_with(changes)
-  expect main() == 0 and Stdout.out == expected and Log.lines.is_empty()
-}
-
-test "a refusal warns of such figures too" {
+test "a refusal warns of figures in the wrong unit" {
   Env.arguments = gears_with("--diffusion 2.5e-11 --transfer 1.3e-7")
   expect main() == 1
   expect Stdout.out

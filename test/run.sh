@@ -22,14 +22,14 @@ expect_text() {
 }
 
 expect_exit 0
-diff "$(dirname "$0")/gears.out" out
+diff "$(dirname "$0")/printouts/gears.out" out
 diff /dev/null errors
 
 expect_exit 0 --transfer 1.3e-4
-diff "$(dirname "$0")/lagging-gears.out" out
+diff "$(dirname "$0")/printouts/lagging-gears.out" out
 
 expect_exit 0 --step 5m
-diff "$(dirname "$0")/stepped-gears.out" out
+diff "$(dirname "$0")/printouts/stepped-gears.out" out
 
 expect_exit 1 --max-time 1h
 expect_text out 'The obstacle is the case depth'
