@@ -49,6 +49,10 @@ pub Job is cli.Cli {
 pub fn Job.leanest_surface(self) -> Percent { @surface - @tolerance }
 pub fn Job.richest_surface(self) -> Percent { @surface + @tolerance }
 
+// Whether every potential that the furnace can hold is below the surface's range, or above it.
+pub fn Job.is_furnace_too_lean(self) -> Bool { @max_potential < @leanest_surface() }
+pub fn Job.is_furnace_too_rich(self) -> Bool { @min_potential > @richest_surface() }
+
 // Whether the surface lags behind the furnace.
 pub fn Job.lags(self) -> Bool { @transfer is not none }
 

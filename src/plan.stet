@@ -57,8 +57,7 @@ pub fn recommend(job: Job) -> Plan {
   }
 
   claim if succeeds {
-    times = result.profile.schedule
-    search.is_ruled_out_below(job, times.boost + times.diffuse, 0)
+    search.no_shorter_schedule_works(job, result.profile.schedule)
   }
 
   claim if succeeds { search.is_nearest(job, result.profile.schedule) }

@@ -14,7 +14,9 @@ pub type Obstacle =
 
 pub data Blocked { obstacles: List<Obstacle> } where not obstacles.is_empty()
 
-// The readings can't all be right, though each was possible by itself.
+// The planner's own results disagree. Either some readings can't all be right, though each was
+// possible by itself, or the search proposed times that fail `Plan.checked`: they miss a target,
+// are too long for the furnace, or aren't whole steps.
 pub data Contradiction {}
 
 // The schedule of `total` minutes whose last `diffuse` minutes are the diffuse.
@@ -84,13 +86,18 @@ spec fn is_known_too_lean(job: Job, total: Int, diffuse: Int) -> Bool {
   }
 }
 
-spec fn is_furnace_too_lean(job: Job) -> Bool { job.surface - job.max_potential > job.tolerance }
-spec fn is_furnace_too_rich(job: Job) -> Bool { job.min_potential - job.surface > job.tolerance }
+spec fn is_max_potential_below_range(job: Job) -> Bool {
+  job.surface - job.max_potential > job.tolerance
+}
+
+spec fn is_min_potential_above_range(job: Job) -> Bool {
+  job.min_potential - job.surface > job.tolerance
+}
 
 // A run this long doesn't stop in time: one that's no longer, and has no boost, is too rich.
 spec fn is_known_to_overshoot(job: Job, total: Int) -> Bool {
   job.transfer is not none
-    and is_furnace_too_rich(job)
+    and is_min_potential_above_range(job)
     and any Profile.read(tried, _) returned reading {
       tried.conditions == job.conditions()
         and tried.schedule.boost == 0
@@ -116,7 +123,7 @@ spec fn is_known_deep_enough(job: Job) -> Bool {
 }
 
 // Boosting for the whole run was read, and leaves this much carbon at the surface.
-spec fn is_richest_surface(job: Job, carbon: Percent) -> Bool {
+spec fn is_surface_after_all_boost(job: Job, carbon: Percent) -> Bool {
   any Profile.read(tried, _) returned reading {
     tried.conditions == job.conditions()
       and tried.schedule.boost == job.max_minutes()
@@ -126,25 +133,46 @@ spec fn is_richest_surface(job: Job, carbon: Percent) -> Bool {
   }
 }
 
-// Every schedule that the furnace can be set to is ruled out, if it's shorter than `min_total` or
-// diffuses for less than `min_diffuse`.
-pub spec fn is_ruled_out_below(job: Job, min_total: Int, min_diffuse: Int) -> Bool {
-  goal = if job.transfer is none { Goal.depth } else { :depth_and_surface }
-  is_ruled_out_for(job, goal, min_total, min_diffuse)
+// The readings show that this schedule falls short of the goal, or is too rich.
+spec fn is_ruled_out(job: Job, goal: Goal, total: Int, diffuse: Int) -> Bool {
+  is_known_short_of(job, goal, total, diffuse)
+    or is_known_too_rich(job, total, diffuse)
+    or is_known_to_overshoot(job, total)
 }
 
-spec fn is_ruled_out_for(job: Job, goal: Goal, min_total: Int, min_diffuse: Int) -> Bool {
+// A schedule needs at least this total and this diffuse: all that the furnace can be set to, and
+// that have less of either, are ruled out.
+spec fn needs_at_least(job: Job, goal: Goal, min_total: Int, min_diffuse: Int) -> Bool {
   every total in 0..=job.max_minutes() {
     every diffuse in 0..=total {
       if job.is_whole_steps(total)
           and job.is_whole_steps(diffuse)
           and (total < min_total or diffuse < min_diffuse) {
-        is_known_short_of(job, goal, total, diffuse)
-          or is_known_too_rich(job, total, diffuse)
-          or is_known_to_overshoot(job, total)
+        is_ruled_out(job, goal, total, diffuse)
       }
     }
   }
+}
+
+spec fn is_every_schedule_ruled_out(job: Job, goal: Goal) -> Bool {
+  every total in 0..=job.max_minutes() {
+    every diffuse in 0..=total {
+      if job.is_whole_steps(total) and job.is_whole_steps(diffuse) {
+        is_ruled_out(job, goal, total, diffuse)
+      }
+    }
+  }
+}
+
+// The goal that a schedule has to meet to work. It's apart from `goal_of`, which it checks.
+spec fn full_goal(job: Job) -> Goal {
+  if job.transfer is none { :depth } else { :depth_and_surface }
+}
+
+spec fn no_schedule_works(job: Job) -> Bool { is_every_schedule_ruled_out(job, full_goal(job)) }
+
+pub spec fn no_shorter_schedule_works(job: Job, schedule: Schedule) -> Bool {
+  needs_at_least(job, full_goal(job), min_total: schedule.boost + schedule.diffuse, min_diffuse: 0)
 }
 
 // A run as long, with at least as much diffuse, was read, and its surface is at least so many
@@ -198,7 +226,7 @@ spec fn is_nearest_from(job: Job, schedule: Schedule, min_diffuse: Int) -> Bool 
 // The same, for all that work: those that diffuse for less than the first one found are ruled out.
 pub spec fn is_nearest(job: Job, schedule: Schedule) -> Bool {
   any with_nearest_surface(_, first) returned _ {
-    is_ruled_out_below(job, schedule.boost + schedule.diffuse, first.diffuse)
+    needs_at_least(job, full_goal(job), schedule.boost + schedule.diffuse, first.diffuse)
       and is_nearest_from(job, schedule, first.diffuse)
   }
 }
@@ -253,7 +281,7 @@ fn least_diffuse(job: Job, total: Size, at_least: Size) -> Size? {
 
   // A run that's all diffuse is no richer than the diffuse, and only a lagging surface is searched
   // for when that's too rich.
-  can_overshoot = job.lags() and job.min_potential > job.richest_surface()
+  can_overshoot = job.lags() and job.is_furnace_too_rich()
   if least is none and not can_overshoot { fail Contradiction {} }
   least
 }
@@ -264,8 +292,8 @@ fn least_diffuse(job: Job, total: Size, at_least: Size) -> Size? {
 fn leapfrog(job: Job, goal: Goal) -> Schedule? {
   claim if succeeds {
     match result {
-      some(found) => is_ruled_out_for(job, goal, found.boost + found.diffuse, found.diffuse)
-      none => is_ruled_out_for(job, goal, job.max_minutes() + 1, 0)
+      some(found) => needs_at_least(job, goal, found.boost + found.diffuse, found.diffuse)
+      none => is_every_schedule_ruled_out(job, goal)
     }
   }
 
@@ -273,7 +301,7 @@ fn leapfrog(job: Job, goal: Goal) -> Schedule? {
 
   var total = 0, diffuse = 0
   loop {
-    invariant is_ruled_out_for(job, goal, total, diffuse)
+    invariant needs_at_least(job, goal, total, diffuse)
 
     total = try least_total(job, goal, diffuse, total)
     needed = try least_diffuse(job, total, diffuse)
@@ -347,18 +375,18 @@ fn with_nearest_surface(job: Job, schedule: Schedule) -> Schedule {
 // Fails with Blocked if no schedule meets both targets.
 pub fn shortest(job: Job) -> Schedule {
   // **No shorter schedule works.**
-  claim if succeeds { is_ruled_out_below(job, result.boost + result.diffuse, 0) }
+  claim if succeeds { no_shorter_schedule_works(job, result) }
 
   // **None that's as short, and works, has a nearer surface,** or one as near and a longer boost.
   claim if succeeds { is_nearest(job, result) }
 
   // **An obstacle is named just when it is one.**
   claim if fails Blocked { obstacles } {
-    obstacles.has(:furnace_too_lean) == is_furnace_too_lean(job)
+    obstacles.has(:furnace_too_lean) == is_max_potential_below_range(job)
   }
 
   claim if fails Blocked { obstacles } and job.transfer is none {
-    obstacles.has(:furnace_too_rich) == is_furnace_too_rich(job)
+    obstacles.has(:furnace_too_rich) == is_min_potential_above_range(job)
       and not obstacles.any(obstacle => obstacle is :no_time_to_enrich(_) | :between_steps)
   }
 
@@ -366,9 +394,9 @@ pub fn shortest(job: Job) -> Schedule {
   claim if fails Blocked { obstacles } {
     every obstacle in obstacles {
       if obstacle is :no_time_to_enrich(carbon) {
-        is_richest_surface(job, carbon)
+        is_surface_after_all_boost(job, carbon)
           and job.surface - carbon > job.tolerance
-          and not is_furnace_too_lean(job)
+          and not is_max_potential_below_range(job)
       }
     }
   }
@@ -376,7 +404,8 @@ pub fn shortest(job: Job) -> Schedule {
   claim if fails Blocked { obstacles } and job.transfer is not none {
     obstacles.any(obstacle => obstacle is :furnace_too_lean | :no_time_to_enrich(_))
       or any Profile.read(_, _) returned reading {
-        is_richest_surface(job, reading.carbon) and job.surface - reading.carbon <= job.tolerance
+        is_surface_after_all_boost(job, reading.carbon)
+          and job.surface - reading.carbon <= job.tolerance
       }
   }
 
@@ -384,9 +413,7 @@ pub fn shortest(job: Job) -> Schedule {
   claim if fails Blocked { obstacles }
       and job.transfer is not none
       and obstacles.has(:furnace_too_rich) {
-    obstacles.size == 1
-      and is_furnace_too_rich(job)
-      and is_ruled_out_below(job, job.max_minutes() + 1, 0)
+    obstacles.size == 1 and is_min_potential_above_range(job) and no_schedule_works(job)
   }
 
   claim if fails Blocked { obstacles } {
@@ -400,14 +427,14 @@ pub fn shortest(job: Job) -> Schedule {
   claim if fails Blocked { obstacles }
       and obstacles.any(obstacle => obstacle is :no_time_to_diffuse(_)) {
     obstacles.size == 1
-      and not is_furnace_too_rich(job)
-      and is_ruled_out_for(job, :depth, job.max_minutes() + 1, 0)
+      and not is_min_potential_above_range(job)
+      and is_every_schedule_ruled_out(job, :depth)
   }
 
   claim if fails Blocked { obstacles } and obstacles.has(:between_steps) {
     obstacles.size == 1
-      and not is_furnace_too_rich(job)
-      and is_ruled_out_below(job, job.max_minutes() + 1, 0)
+      and not is_min_potential_above_range(job)
+      and no_schedule_works(job)
       and leapfrog(goal: :depth) returned some(_)
   }
 
@@ -436,16 +463,16 @@ pub fn shortest(job: Job) -> Schedule {
     obstacles.push(:too_shallow(all_boost.case_depth(job.case_carbon)))
   }
 
-  if job.max_potential < job.leanest_surface() {
+  if job.is_furnace_too_lean() {
     obstacles.push(:furnace_too_lean)
   } else if job.lags() {
     // A furnace that's too rich isn't blamed yet, since the run may stop in time.
     surface = all_boost.read(0.0).carbon
 
     // Without the step, the proof about this figure takes over a minute.
-    prove is_richest_surface(job, surface)
+    prove is_surface_after_all_boost(job, surface)
     if surface < job.leanest_surface() { obstacles.push(:no_time_to_enrich(surface)) }
-  } else if job.min_potential > job.richest_surface() {
+  } else if job.is_furnace_too_rich() {
     obstacles.push(:furnace_too_rich)
   }
 
@@ -455,14 +482,14 @@ pub fn shortest(job: Job) -> Schedule {
     obstacle = surface_obstacle(job)
 
     // Each of these obstacles rests on this. Without the step, its proof takes over a minute.
-    prove is_ruled_out_below(job, longest + 1, 0)
+    prove no_schedule_works(job)
     fail Blocked { obstacles: [obstacle] }
   }
 
   nearest = with_nearest_surface(job, longest_boost)
 
   // Less diffuse than `longest_boost` has was ruled out on the way to it, and more is no nearer.
-  prove is_ruled_out_below(job, nearest.boost + nearest.diffuse, longest_boost.diffuse)
+  prove needs_at_least(job, full_goal(job), nearest.boost + nearest.diffuse, longest_boost.diffuse)
   prove is_nearest_from(job, nearest, longest_boost.diffuse)
   prove is_nearest(job, nearest)
   nearest
@@ -472,7 +499,7 @@ pub fn shortest(job: Job) -> Schedule {
 fn surface_obstacle(job: Job) -> Obstacle {
   claim if succeeds { is_every_figure_possible() }
 
-  if job.min_potential > job.richest_surface() { return :furnace_too_rich }
+  if job.is_furnace_too_rich() { return :furnace_too_rich }
 
   // If some run is deep enough and isn't too rich, then it's too lean.
   if job.lags() and leapfrog(job, :depth) is not none { return :between_steps }

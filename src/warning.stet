@@ -35,7 +35,7 @@ pub fn for_refusal(job: Job, obstacles: [Obstacle], total_to_the_minute: Int?) -
 
   var warnings = unusual_figures(job)
   if total_to_the_minute is some(total) { warnings.push(:step_in_the_way(total)) }
-  if job.min_potential > job.richest_surface() and not obstacles.has(:furnace_too_rich) {
+  if job.is_furnace_too_rich() and not obstacles.has(:furnace_too_rich) {
     warnings.push(:rich_furnace)
   }
 
