@@ -8,7 +8,8 @@ import ./job { Job }
 import ./plan
 import ./profile { CarbonOutOfBounds, is_every_figure_possible }
 import ./report
-import ./search { Blocked, Contradiction }
+import ./search { Blocked }
+import ./trial { Contradiction }
 
 // std/cli exits with 2 for a mistake on the command line.
 const exit_answered: u8 = 0

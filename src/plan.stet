@@ -2,7 +2,9 @@
 // claims say that no Plan can skip the check.
 import ./job { Job }
 import ./profile { Profile, Reading, Schedule, is_every_figure_possible }
-import ./search { Blocked, Contradiction }
+import ./search { Blocked }
+import ./shortest_run { no_shorter_schedule_works }
+import ./trial { Contradiction }
 
 pub type Plan {
   pub readonly job: Job,
@@ -56,9 +58,7 @@ pub fn recommend(job: Job) -> Plan {
     any Plan.checked(_, _) returned checked { identical(result, checked) }
   }
 
-  claim if succeeds {
-    search.no_shorter_schedule_works(job, result.profile.schedule)
-  }
+  claim if succeeds { no_shorter_schedule_works(job, result.profile.schedule) }
 
   claim if succeeds { search.is_nearest(job, result.profile.schedule) }
 
