@@ -56,6 +56,9 @@ pub fn Job.is_furnace_too_rich(self) -> Bool { @min_potential > @richest_surface
 // Whether the surface lags behind the furnace.
 pub fn Job.lags(self) -> Bool { @transfer is not none }
 
+// A surface that doesn't lag is as rich as the furnace at once. One that lags may stop in time.
+pub fn Job.is_too_rich_from_the_start(self) -> Bool { @is_furnace_too_rich() and not @lags() }
+
 pub fn Job.step_minutes(self) -> Size {
   claim result >= 1 and result * 60_000_000 == @step.micros()
 

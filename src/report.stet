@@ -1,9 +1,9 @@
 // Words a plan, or the obstacles to one, for the heat treater.
 import unicode
+import ./blame { Obstacle }
 import ./job { Job }
 import ./plan { Plan }
 import ./profile { Carbon, Percent, Reading, Schedule, whole_microns }
-import ./search { Obstacle }
 import ./warning { Warning }
 
 pub fn recommendation(plan: Plan) -> Text {

@@ -10,7 +10,7 @@ import ./trial {
 pub type Goal = depth | depth_and_surface
 
 // A surface that doesn't lag is as rich as the furnace from the start, so it needs no time.
-pub fn goal_of(job: Job) -> Goal {
+fn goal_of(job: Job) -> Goal {
   if job.lags() { :depth_and_surface } else { :depth }
 }
 
@@ -134,4 +134,10 @@ pub fn leapfrog(job: Job, goal: Goal) -> Schedule? {
     if needed == diffuse { return Schedule { boost: total - diffuse, diffuse } }
     diffuse = needed
   }
+}
+
+// Of the shortest schedules that meet both targets, the one with the longest boost.
+pub fn find(job: Job) -> Schedule? {
+  if job.is_furnace_too_lean() or job.is_too_rich_from_the_start() { return none }
+  leapfrog(job, goal_of(job))
 }

@@ -1,8 +1,8 @@
 // What could spoil a batch or mislead the heat treater, though the answer to her job is right.
+import ./blame { Obstacle }
 import ./job { Job }
 import ./plan { Plan }
 import ./profile
-import ./search { Obstacle }
 
 pub type Warning =
   | much_too_deep         // The case could harden a thin part right through.
