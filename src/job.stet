@@ -3,10 +3,15 @@ import cli
 import ./profile { Conditions, Diffusion, Level, Percent, Transfer }
 import ./steel { Steel }
 
+pub const micros_per_minute = 60_000_000
+
 pub type Millimeters = Decimal(3)
 pub type Depth = Millimeters where it > 0, "has to be above 0"
 pub type RunTime = Duration where it >= 1m, "has to be at least 1m"
-pub type Step = RunTime where it.micros() % 60_000_000 == 0, "has to be a whole number of minutes"
+
+pub type Step = RunTime
+  where it.micros() % micros_per_minute == 0, "has to be a whole number of minutes"
+
 pub type Margin = Int where 0 <= it <= 100, "has to be from 0 to 100"
 
 // Finds the shortest boost and diffuse times for a case depth and a surface carbon.
@@ -60,14 +65,14 @@ pub fn Job.lags(self) -> Bool { @transfer is not none }
 pub fn Job.is_too_rich_from_the_start(self) -> Bool { @is_furnace_too_rich() and not @lags() }
 
 pub fn Job.step_minutes(self) -> Size {
-  claim result >= 1 and result * 60_000_000 == @step.micros()
+  claim result >= 1 and result * micros_per_minute == @step.micros()
 
   @step / 1m
 }
 
 // Whether the furnace can be set to this time.
 pub fn Job.is_whole_steps(self, minutes: Int) -> Bool {
-  claim result == ((minutes * 60_000_000) % @step.micros() == 0)
+  claim result == ((minutes * micros_per_minute) % @step.micros() == 0)
 
   minutes % @step_minutes() == 0
 }
@@ -75,7 +80,9 @@ pub fn Job.is_whole_steps(self, minutes: Int) -> Bool {
 // The longest run that the furnace can be set to.
 pub fn Job.max_minutes(self) -> Size {
   claim @is_whole_steps(result)
-  claim result * 60_000_000 <= @max_time.micros() < result * 60_000_000 + @step.micros()
+  claim result * micros_per_minute
+    <= @max_time.micros()
+    < result * micros_per_minute + @step.micros()
 
   minutes = @max_time / 1m
   minutes - minutes % @step_minutes()

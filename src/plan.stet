@@ -1,6 +1,6 @@
 // A recommendation. The search only proposes times. They're read again and checked here, and the
 // claims say that no Plan can skip the check.
-import ./job { Job }
+import ./job { Job, micros_per_minute }
 import ./profile { Profile, Reading, Schedule, is_every_figure_possible }
 import ./search { Blocked }
 import ./shortest_run { no_shorter_schedule_works }
@@ -35,11 +35,12 @@ pub type Plan {
     and @rows[@rows.size - 1].depth >= 2.0 * @case_depth
 
   // **Each stage lasts a whole number of steps.**
-  claim (@profile.schedule.boost * 60_000_000) % @job.step.micros() == 0
-  claim (@profile.schedule.diffuse * 60_000_000) % @job.step.micros() == 0
+  claim (@profile.schedule.boost * micros_per_minute) % @job.step.micros() == 0
+  claim (@profile.schedule.diffuse * micros_per_minute) % @job.step.micros() == 0
 
   // **It fits the furnace,** and is worked out for this steel and this shop's figures.
-  claim (@profile.schedule.boost + @profile.schedule.diffuse) * 60_000_000 <= @job.max_time.micros()
+  claim (@profile.schedule.boost + @profile.schedule.diffuse) * micros_per_minute
+    <= @job.max_time.micros()
   claim @job.min_potential <= @profile.conditions.boost <= @job.max_potential
   claim @job.min_potential <= @profile.conditions.diffuse <= @job.max_potential
   claim @profile.conditions == @job.conditions()

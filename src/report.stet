@@ -4,7 +4,7 @@ import ./blame { Obstacle }
 import ./job { Job }
 import ./plan { Plan }
 import ./profile { Carbon, Percent, Reading, Schedule, whole_microns }
-import ./warning { Warning }
+import ./warning { Warning, usual_diffusion, usual_transfer }
 
 pub fn recommendation(plan: Plan) -> Text {
   // She sets her furnace from these lines, so they have the plan's own times and potentials.
@@ -175,8 +175,8 @@ fn warning_paragraph(job: Job, warnings: [Warning]) -> Text {
 fn caution(job: Job, warning: Warning) -> Text {
   match warning {
     :much_too_deep => "this case is much deeper than wanted. Check the tolerance and the step."
-    :unusual_diffusion => "--diffusion is usually from 1e-6 to 3e-4 mm²/s. Check its unit."
-    :unusual_transfer => "--transfer is usually from 5e-5 to 3e-3 mm/s. Check its unit."
+    :unusual_diffusion => "--diffusion is usually from {usual_diffusion.text}. Check its unit."
+    :unusual_transfer => "--transfer is usually from {usual_transfer.text}. Check its unit."
     :step_in_the_way(total) => {
       "the step is in the way. With --step 1m, a run of {clock(total)} works."
     }

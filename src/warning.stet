@@ -42,29 +42,49 @@ pub fn for_refusal(job: Job, obstacles: [Obstacle], total_to_the_minute: Int?) -
   warnings
 }
 
-// Whether the case, as it's shown, is over 125% of the wanted depth with its margin. Both sides are
-// whole numbers, so that rounding can't tip a case that's exactly on the limit.
+// A case is much too deep once it's over this percentage of the wanted depth with its margin.
+const deepest_percent = 125.0
+
+// Goes by the case depth as it's shown.
 fn is_much_too_deep(plan: Plan) -> Bool {
   // **The limit is a quarter past the depth that's aimed for,** to within a part in a million.
-  claim if profile.whole_microns(plan.case_depth) > 1250.001 * plan.job.aimed_depth() { result }
-  claim if result {
-    profile.whole_microns(plan.case_depth) > 1249.999 * plan.job.aimed_depth()
-  }
+  spec quarter = 0.25
+  spec slack = 1e-6
+  claim if is_past_aim_by(plan, quarter + slack) { result }
+  claim if result { is_past_aim_by(plan, quarter - slack) }
 
-  shown = profile.whole_microns(plan.case_depth)
-  wanted = F64(plan.job.case_depth.units)
+  // Neither percentage is divided by its 100. That keeps both sides whole numbers, so that rounding
+  // can't tip a case that's exactly on the limit.
+  wanted_microns = F64(plan.job.case_depth.units)
+  scaled_limit = wanted_microns * deepest_percent * F64(100 + plan.job.margin)
+  scaled_depth = profile.whole_microns(plan.case_depth) * 100.0 * 100.0
 
-  // These tie the whole numbers to the aimed depth.
-  spec limit = wanted * 125.0 * F64(100 + plan.job.margin)
-  prove (wanted - 1000.0 * plan.job.wanted_depth()).abs() <= 1e-12 * wanted
-  prove (limit - 12500000.0 * plan.job.aimed_depth()).abs() <= 1e-9 * limit
-  shown * 100.0 * 100.0 > wanted * 125.0 * F64(100 + plan.job.margin)
+  // These tie the whole numbers to the aimed depth, to within rounding.
+  spec aimed_microns = microns_per_mm * plan.job.aimed_depth()
+  prove (wanted_microns - microns_per_mm * plan.job.wanted_depth()).abs() <= 1e-12 * wanted_microns
+  prove (scaled_limit - aimed_microns * deepest_percent * 100.0).abs() <= 1e-9 * scaled_limit
+  scaled_depth > scaled_limit
 }
+
+const microns_per_mm = 1000.0
+
+// The case, as it's shown, is deeper than the depth that's aimed for by more than this share of it.
+spec fn is_past_aim_by(plan: Plan, share: F64) -> Bool {
+  profile.whole_microns(plan.case_depth) > (1.0 + share) * microns_per_mm * plan.job.aimed_depth()
+}
+
+// Both ends count as inside. `text` is the same range as a warning words it.
+pub data UsualRange { low: F64, high: F64, text: Str }
+
+pub const usual_diffusion = UsualRange { low: 1e-6, high: 3e-4, text: "1e-6 to 3e-4 mm²/s" }
+pub const usual_transfer = UsualRange { low: 5e-5, high: 3e-3, text: "5e-5 to 3e-3 mm/s" }
+
+fn UsualRange.has(self, figure: F64) -> Bool { @low <= figure <= @high }
 
 fn unusual_figures(job: Job) -> List<Warning> {
   var warnings = List<Warning>()
-  if not (1e-6 <= job.diffusion <= 3e-4) { warnings.push(:unusual_diffusion) }
-  if job.transfer is some(transfer) and not (5e-5 <= transfer <= 3e-3) {
+  if not usual_diffusion.has(job.diffusion) { warnings.push(:unusual_diffusion) }
+  if job.transfer is some(transfer) and not usual_transfer.has(transfer) {
     warnings.push(:unusual_transfer)
   }
 
