@@ -1,5 +1,6 @@
 import system { FakeEnv, FakeLog, FakeStdout }
 import ./erfc { Libm }
+import ./fake_libm { FakeLibm }
 import ./job { Margin, Millimeters }
 import ./model { Blame, SmallJob }
 import ./printout
@@ -560,64 +561,27 @@ test "an impossible erfc gives no schedule" {
   expect Log.lines is [line] and line.ends_with("returned 2.5, which is impossible")
 }
 
-// Each answer is possible, but it's the most that could be if the argument has just risen, and
-// otherwise the least.
-type ErraticLibm { last_z: F64 = 0.0 }
-
-ErraticLibm is Libm {
-  fn erfc(edit self, z: F64) -> F64 {
-    step = if z > replace(edit @last_z, z) { 1.001 } else { 0.999 }
-    var answer = z.erfc()
-    for _ in 0..300 {
-      if erfc.is_possible(z, answer * step) { answer *= step }
-    }
-
-    answer
-  }
-}
-
-test "carbon below the steel's own gives no schedule" with Libm = ErraticLibm {} {
+test "carbon below the steel's own gives no schedule" with Libm = FakeLibm.faulty(:erratic) {
   Env.arguments = gears_with("--case-carbon 0.201 --surface 0.202 --min-potential 0 --tolerance 0")
   expect main() == 3 and Stdout.out == ""
   expect Log.lines is [line] and line.ends_with("outside 0.200000% to 1.100000%")
 }
 
-// Answers truly at first, and then a little too low wherever that would still be possible.
-type DriftingLibm { true_calls: Int, calls_made: Int = 0 }
-
-DriftingLibm is Libm {
-  fn erfc(edit self, z: F64) -> F64 {
-    @calls_made += 1
-    low = 0.99 * z.erfc()
-    if @calls_made > @true_calls and erfc.is_possible(z, low) { low } else { z.erfc() }
-  }
-}
-
 test "figures that change between the search and the check give no schedule" {
-  var counter = DriftingLibm { true_calls: Int.max_value() }
+  var counter = FakeLibm.counting()
   with Libm = edit counter { _ = search.shortest(model.gears) }
 
   Env.arguments = gears_with("")
-  with Libm = DriftingLibm { true_calls: counter.calls_made } { expect main() == 3 }
+  with Libm = FakeLibm.faulty(:slightly_low, after_calls: counter.calls_made) { expect main() == 3 }
   expect Stdout.out == "" and Log.lines is [line] and line.ends_with("contradict each other")
 }
 
-// Answers truly at first, and then with something impossible.
-type FailingLibm { true_calls: Int }
-
-FailingLibm is Libm {
-  fn erfc(edit self, z: F64) -> F64 {
-    @true_calls -= 1
-    if @true_calls < 0 { 2.5 } else { z.erfc() }
-  }
-}
-
 test "an erfc that goes wrong while a refused job is tried to the minute gives no answer" {
-  var counter = DriftingLibm { true_calls: Int.max_value() }
+  var counter = FakeLibm.counting()
   job = Job { ..model.gears, max_time: 160m, step: 1h }
   with Libm = edit counter { expect search.shortest(job) fails Blocked { .. } }
 
   Env.arguments = command_line(job)
-  with Libm = FailingLibm { true_calls: counter.calls_made } { expect main() == 3 }
+  with Libm = FakeLibm.faulty(:impossible, after_calls: counter.calls_made) { expect main() == 3 }
   expect Stdout.out == "" and Log.lines is [line] and line.ends_with("which is impossible")
 }

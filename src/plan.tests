@@ -1,4 +1,5 @@
 import ./erfc { ImpossibleErfc, Libm }
+import ./fake_libm { FakeLibm }
 import ./job { Depth, Margin, RunTime }
 import ./model { SmallJob, gears, lagging_gears }
 import ./profile { Diffusion, Level, Percent, Transfer }
@@ -125,24 +126,16 @@ test "a lagging case that's flat to the last digit gets a plan" {
   expect recommend(job).case_depth >= 0.8
 }
 
-// Answers truly, apart from one call.
-type FaultyLibm { bad_call: Int, calls_made: Int = 0 }
-
-FaultyLibm is Libm {
-  fn erfc(edit self, z: F64) -> F64 {
-    @calls_made += 1
-    if @calls_made == @bad_call { F64.nan() } else { z.erfc() }
-  }
-}
-
 test "there's no plan, whichever call of erfc goes wrong" {
   job = each(gears, lagging_gears)
-  var counter = FaultyLibm { bad_call: 0 }
+  var counter = FakeLibm.counting()
   with Libm = edit counter { _ = recommend(job) }
   expect counter.calls_made > 100
 
-  for bad_call in 1..=counter.calls_made {
-    with Libm = FaultyLibm { bad_call } { expect recommend(job) fails ImpossibleErfc { .. } }
+  for after_calls in 0..counter.calls_made {
+    with Libm = FakeLibm.faulty(:nan_once, after_calls) {
+      expect recommend(job) fails ImpossibleErfc { .. }
+    }
   }
 }
 

@@ -1,6 +1,7 @@
+import ./erfc { Libm }
+import ./fake_libm { FakeLibm }
 import ./job { Millimeters }
 import ./model { Blame, SmallJob, gears, lagging_gears }
-import ./erfc { Libm }
 
 test "a batch of gears gets the schedule that trying them all finds" {
   expect model.shortest(gears) == shortest(gears)
@@ -241,18 +242,9 @@ test "a run of up to 100 hours takes under half a million calls of erfc, however
     transfer: each(2e-5, 1.3e-4, 1e-3),
   }
 
-  var counter = CountingLibm {}
+  var counter = FakeLibm.counting()
   with Libm = edit counter { _ = obstacles_to(job) }
   expect counter.calls_made < 500_000
-}
-
-type CountingLibm { calls_made: Int = 0 }
-
-CountingLibm is Libm {
-  fn erfc(edit self, z: F64) -> F64 {
-    @calls_made += 1
-    z.erfc()
-  }
 }
 
 test "a huge transfer coefficient gives the schedule of a surface that doesn't lag" {
