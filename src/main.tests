@@ -262,12 +262,15 @@ fn run(job: Job) -> (u8, Text) {
 // Checks all that's printed for the job against the model.
 fn check_printout(job: Job) {
   (exit_code, text) = run(job)
-  if model.shortest_by_total(job) is some(schedule) {
-    expect exit_code == 0
-    printout.check_recommendation(text, job, schedule)
-  } else {
-    expect exit_code == 1
-    printout.check_refusal(text, job)
+  match model.answer(job) {
+    :schedule(schedule) => {
+      expect exit_code == 0
+      printout.check_recommendation(text, job, schedule)
+    }
+    :refusal(blames) => {
+      expect exit_code == 1
+      printout.check_refusal(text, job, blames)
+    }
   }
 }
 
@@ -341,7 +344,7 @@ test "and both hold for each obstacle to a lagging surface" {
     (Job { ..hour, tolerance: 0 }, :whole_steps),
   )
 
-  expect model.lagging_blame(job) == [blame]
+  expect model.blame_for(job) == [blame]
   check_printout(job)
   printout.check_every_schedule(run(job).1, job)
 }

@@ -81,13 +81,15 @@ fn shop_job(seed: u64) -> Job {
   Job { ..job, case_depth: Millimeters.from_float(millimeters, :half_up) else panic("it's small") }
 }
 
-// A shop's job, and if it can be done, the same with a second less than it needs. Drawn jobs are
+// The job, and if it can be done, the same with a second less than it needs. Drawn jobs are
 // otherwise hardly ever short of just the time to diffuse.
-pub fn shop_jobs(seed: u64) -> List<Job> {
-  job = shop_job(seed)
+fn with_hurried_copy(job: Job) -> List<Job> {
   schedule = shortest_by_total(job) else return [job]
-  [job, Job { ..job, max_time: (schedule.boost + schedule.diffuse) * 1m - 1s }]
+  max_time = (schedule.boost + schedule.diffuse) * 1m - 1s
+  if max_time < job.step { [job] } else { [job, Job { ..job, max_time }] }
 }
+
+pub fn shop_jobs(seed: u64) -> List<Job> { with_hurried_copy(shop_job(seed)) }
 
 // A job with a transfer coefficient and a run of up to `max_minutes`. Its surface, tolerance and
 // depth are drawn near what the longest run can give, since that's where the rules differ.
@@ -111,22 +113,14 @@ fn lagging_job(seed: u64, max_minutes: Int) -> Job {
   Job { ..job, case_depth: Millimeters.from_float(millimeters, :half_up) else panic("it's small") }
 }
 
-// Such a job, and if it can be done, the same with a second less than it needs.
 pub fn lagging_jobs(seed: u64, max_minutes: Int) -> List<Job> {
-  job = lagging_job(seed, max_minutes)
-  schedule = shortest_by_total(job) else return [job]
-  max_time = (schedule.boost + schedule.diffuse) * 1m - 1s
-  if max_time < 1m { [job] } else { [job, Job { ..job, max_time }] }
+  with_hurried_copy(lagging_job(seed, max_minutes))
 }
 
-// The job with a step of at least two minutes, which seldom divides its longest run. If that can be
-// done, the same with a second less than it needs.
-fn in_steps(edit rng: random.Rng, job: Job) -> List<Job> {
+// The job with a step of at least two minutes, which seldom divides its longest run.
+fn in_steps(edit rng: random.Rng, job: Job) -> Job {
   most = if rng.chance(0.2) { longest(job) } else { max(longest(job) / 8, 2) }
-  stepped = Job { ..job, step: rng.between(2, most) * 1m }
-  schedule = shortest_by_total(stepped) else return [stepped]
-  max_time = (schedule.boost + schedule.diffuse) * 1m - 1s
-  if max_time < stepped.step { [stepped] } else { [stepped, Job { ..stepped, max_time }] }
+  Job { ..job, step: rng.between(2, most) * 1m }
 }
 
 // Shops' jobs and lagging jobs of up to `max_minutes`, in steps.
@@ -134,7 +128,7 @@ pub fn stepped_jobs(seed: u64, max_minutes: Int) -> List<Job> {
   var rng = random.new(seed)
   shop = shop_job(rng.next())
   lagging = lagging_job(rng.next(), max_minutes)
-  in_steps(edit rng, shop) + in_steps(edit rng, lagging)
+  with_hurried_copy(in_steps(edit rng, shop)) + with_hurried_copy(in_steps(edit rng, lagging))
 }
 
 pub fn step_of(job: Job) -> Int { job.step.seconds() / 60 }
@@ -298,11 +292,11 @@ test "trying every total finds what trying every schedule does" (small: SmallJob
   expect shortest_by_total(small.job()) == shortest(small.job())
 }
 
-test "and so it does when the surface lags" (seed: u64) {
+test "with lag, trying every total finds what trying every schedule does" (seed: u64) {
   for job in lagging_jobs(seed, 40) { expect shortest_by_total(job) == shortest(job) }
 }
 
-test "and in steps" (seed: u64) {
+test "in steps, trying every total finds what trying every schedule does" (seed: u64) {
   for job in stepped_jobs(seed, 120) { expect shortest_by_total(job) == shortest(job) }
 }
 
@@ -317,15 +311,32 @@ pub fn can_meet_surface(job: Job) -> Bool {
 
 pub type Blame = depth | lean_furnace | lean_surface | rich_furnace | rich_runs | whole_steps
 
-// What a refusal names, in order, for a job with a transfer coefficient that no schedule can do.
-pub fn lagging_blame(job: Job) -> List<Blame> {
-  var blame = List<Blame>()
-  if not can_be_deep(job) { blame.push(:depth) }
-  if job.surface - job.max_potential > job.tolerance { return blame + [:lean_furnace] }
-  if is_too_lean(job, Schedule { boost: longest(job), diffuse: 0 }) { blame.push(:lean_surface) }
-  if not blame.is_empty() { return blame }
+// What a refusal names, in order, for a job that no schedule can do.
+pub fn blame_for(job: Job) -> List<Blame> {
+  var blames = List<Blame>()
+  if not can_be_deep(job) { blames.push(:depth) }
+  if surface_out_of_reach(job) is some(blame) { blames.push(blame) }
+  if not blames.is_empty() { return blames }
 
   if job.min_potential - job.surface > job.tolerance { return [:rich_furnace] }
   deep_runs = leanest_runs(job, times => meets_depth(job, times))
   if deep_runs.all(times => is_too_rich(job, times)) { [:rich_runs] } else { [:whole_steps] }
+}
+
+// What keeps the surface from its range, whatever the depth.
+fn surface_out_of_reach(job: Job) -> Blame? {
+  if job.transfer is none {
+    if can_meet_surface(job) { return none }
+    return if job.max_potential < job.surface { :lean_furnace } else { :rich_furnace }
+  }
+
+  if job.surface - job.max_potential > job.tolerance { return :lean_furnace }
+  if is_too_lean(job, Schedule { boost: longest(job), diffuse: 0 }) { :lean_surface } else { none }
+}
+
+pub type Answer = schedule(Schedule) | refusal(List<Blame>)
+
+pub fn answer(job: Job) -> Answer {
+  schedule = shortest_by_total(job) else return :refusal(blame_for(job))
+  :schedule(schedule)
 }

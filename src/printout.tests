@@ -174,19 +174,12 @@ fn Printout.check_table(edit self, job: Job, schedule: Schedule) {
   expect F64(microns.size - 1) == (2000.0 * model.case_depth(job, schedule) / F64(step)).ceil()
 }
 
-// Expects the printout to name the targets that the model can't meet, and to explain them truly.
-pub fn check_refusal(text: Str, job: Job) {
+// Expects the printout to name just these obstacles, and to explain them truly.
+pub fn check_refusal(text: Str, job: Job, blames: [Blame]) {
   var printout = Printout.of(text)
   expect printout.next() == "No schedule that was tried meets both targets."
 
-  if job.transfer is none {
-    can_be_deep = model.can_be_deep(job)
-    if not can_be_deep { printout.check_depth_obstacle(job) }
-    if can_be_deep or not model.can_meet_surface(job) { printout.check_surface_obstacle(job) }
-  } else {
-    for blame in model.lagging_blame(job) { printout.check_lagging_obstacle(job, blame) }
-  }
-
+  for blame in blames { printout.check_obstacle(job, blame) }
   printout.check_warnings(refusal_warnings(text, job))
   expect printout.at == printout.lines.size
 }
@@ -205,18 +198,6 @@ fn Printout.check_depth_obstacle(edit self, job: Job) {
 fn Printout.check_surface_heading(edit self, job: Job) {
   expect @next() == ""
   expect @figures("The obstacle is the surface carbon ({wanted_surface}).") == surface_figures(job)
-}
-
-fn Printout.check_surface_obstacle(edit self, job: Job) {
-  @check_surface_heading(job)
-  if model.splits(job, model.longest(job)).first_where(times => model.meets_surface(job, times))
-      is some(lean) {
-    @check_no_time_to_diffuse(job, lean)
-  } else if job.max_potential < job.surface {
-    expect @figures("The furnace can't go above _%.") == [F64(job.max_potential)]
-  } else {
-    expect @figures("The furnace can't go below _%.") == [F64(job.min_potential)]
-  }
 }
 
 // `which` is "every" or "no".
@@ -244,7 +225,7 @@ fn Printout.check_no_time_to_diffuse(edit self, job: Job, lean: Schedule) {
   expect @figures("short of the case depth ({wanted_depth}).") == depth_figures(job)
 }
 
-fn Printout.check_lagging_obstacle(edit self, job: Job, blame: Blame) {
+fn Printout.check_obstacle(edit self, job: Job, blame: Blame) {
   if blame is not :depth { @check_surface_heading(job) }
 
   longest = model.longest(job)

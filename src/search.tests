@@ -1,7 +1,7 @@
 import ./erfc { Libm }
 import ./fake_libm { FakeLibm }
 import ./job { Millimeters }
-import ./model { Blame, SmallJob, gears, lagging_gears }
+import ./model { Answer, Blame, SmallJob, gears, lagging_gears }
 
 test "a batch of gears gets the schedule that trying them all finds" {
   expect model.shortest(gears) == shortest(gears)
@@ -113,43 +113,6 @@ test "a target is blamed only if trying every schedule bears that out" (small: S
     == (can_be_deep and can_meet_surface and model.shortest(job) is none)
 }
 
-type Outcome = boost_only | both_stages | too_shallow | wrong_furnace | no_time_to_diffuse
-
-// Checks the schedule, or else the blame, against the model.
-fn compare_with_model(job: Job) -> Outcome {
-  if model.shortest_by_total(job) is some(schedule) {
-    expect shortest(job) == schedule
-    return if schedule.diffuse == 0 { :boost_only } else { :both_stages }
-  }
-
-  obstacles = obstacles_to(job)
-  can_be_deep = model.can_be_deep(job)
-  can_meet_surface = model.can_meet_surface(job)
-  is_furnace_lean = job.max_potential < job.surface
-  expect obstacles.any(obstacle => obstacle is :too_shallow(_)) == not can_be_deep
-  expect obstacles.has(:furnace_too_lean) == (not can_meet_surface and is_furnace_lean)
-  expect obstacles.has(:furnace_too_rich) == (not can_meet_surface and not is_furnace_lean)
-  expect obstacles.any(obstacle => obstacle is :no_time_to_diffuse(_))
-    == (can_be_deep and can_meet_surface)
-
-  if not can_be_deep { return :too_shallow }
-  if can_meet_surface { :no_time_to_diffuse } else { :wrong_furnace }
-}
-
-test "any shop's job gets the model's schedule, or its blame" (seed: u64) {
-  for job in model.shop_jobs(seed) { _ = compare_with_model(job) }
-}
-
-test "so do these, which have each outcome at least ten times" {
-  set_time_limit(120s)
-  var outcomes = List<Outcome>()
-  for seed in 0..150 {
-    for job in model.shop_jobs(u64(seed)) { outcomes.push(compare_with_model(job)) }
-  }
-
-  for outcome in Outcome.all { expect outcomes.count(other => other == outcome) >= 10 }
-}
-
 fn blame_of(obstacle: Obstacle) -> Blame {
   match obstacle {
     :too_shallow(_) => :depth
@@ -161,57 +124,73 @@ fn blame_of(obstacle: Obstacle) -> Blame {
   }
 }
 
-// Checks a lagging job's schedule, or else its blame, against the model. Returns the blame.
-fn compare_lagging(job: Job) -> List<Blame> {
-  if model.shortest_by_total(job) is some(schedule) {
-    expect shortest(job) == schedule
-    return []
-  }
+// Checks each job's schedule, or else its blame, against the model. Returns the answers.
+fn compare_with_model(jobs: [Job]) -> List<Answer> {
+  jobs.map(job => {
+    answer = model.answer(job)
+    match answer {
+      :schedule(schedule) => expect shortest(job) == schedule
+      :refusal(blames) => expect obstacles_to(job).map(obstacle => blame_of(obstacle)) == blames
+    }
 
-  blame = obstacles_to(job).map(obstacle => blame_of(obstacle))
-  expect blame == model.lagging_blame(job)
-  blame
+    answer
+  })
+}
+
+// Each kind of answer that a job without lag can get is here at least ten times.
+fn check_variety_without_lag(answers: [Answer]) {
+  expect answers.count(answer => answer is :schedule(times) and times.diffuse == 0) >= 10
+  expect answers.count(answer => answer is :schedule(times) and times.diffuse > 0) >= 10
+  expect answers.count(answer => answer is :refusal([:depth, ..])) >= 10
+  expect answers.count(answer => answer is :refusal([:lean_furnace | :rich_furnace])) >= 10
+  expect answers.count(answer => answer is :refusal([:rich_runs])) >= 10
+}
+
+// A lagging job can get any blame, and each is here at least ten times.
+fn check_variety_with_lag(answers: [Answer]) {
+  for due in Blame.all {
+    expect answers.count(answer => answer is :refusal(blames) and blames.has(due)) >= 10
+  }
+}
+
+test "any shop's job gets the model's schedule, or its blame" (seed: u64) {
+  _ = compare_with_model(model.shop_jobs(seed))
+}
+
+test "shops' jobs that have each kind of answer get the model's" {
+  set_time_limit(120s)
+  var answers = List<Answer>()
+  for seed in 0..150 { answers += compare_with_model(model.shop_jobs(u64(seed))) }
+  check_variety_without_lag(answers)
 }
 
 test "any lagging job gets the model's schedule, or its blame" (seed: u64) {
   set_time_limit(120s)
-  for job in model.lagging_jobs(seed, each(40, 1800)) { _ = compare_lagging(job) }
+  _ = compare_with_model(model.lagging_jobs(seed, each(40, 1800)))
 }
 
-test "so does any small job, whatever its transfer coefficient" (small: SmallJob) {
-  _ = compare_lagging(Job { ..small.job(), transfer: each(5e-324, 2e-5, 1.3e-4, 2e-3, 1.7e308) })
+test "any small job gets the model's answer, whatever its transfer coefficient" (small: SmallJob) {
+  transfer = each(5e-324, 2e-5, 1.3e-4, 2e-3, 1.7e308)
+  _ = compare_with_model([Job { ..small.job(), transfer }])
 }
 
-test "and these, which have each blame at least ten times" {
+test "lagging jobs that have each kind of answer get the model's" {
   set_time_limit(120s)
-  var blames = List<Blame>(), schedules = 0
+  var answers = List<Answer>()
   for seed in 0..700 {
-    for job in model.lagging_jobs(u64(seed), 120) {
-      blame = compare_lagging(job)
-      blames.extend(blame)
-      if blame.is_empty() { schedules += 1 }
-    }
+    answers += compare_with_model(model.lagging_jobs(u64(seed), 120))
   }
 
-  expect schedules >= 100
-  for blame in Blame.all { expect blames.count(other => other == blame) >= 10 }
+  expect answers.count(answer => answer is :schedule(_)) >= 100
+  check_variety_with_lag(answers)
 }
 
-test "so do jobs in steps, which have each outcome and each blame at least ten times" {
+test "jobs in steps that have each kind of answer get the model's" {
   set_time_limit(120s)
-  var outcomes = List<Outcome>(), blames = List<Blame>()
-  for seed in 0..700 {
-    for job in model.stepped_jobs(u64(seed), 600) {
-      if job.lags() {
-        blames.extend(compare_lagging(job))
-      } else {
-        outcomes.push(compare_with_model(job))
-      }
-    }
-  }
-
-  for outcome in Outcome.all { expect outcomes.count(other => other == outcome) >= 10 }
-  for blame in Blame.all { expect blames.count(other => other == blame) >= 10 }
+  var jobs = List<Job>()
+  for seed in 0..700 { jobs += model.stepped_jobs(u64(seed), 600) }
+  check_variety_without_lag(compare_with_model(jobs.filter(job => not job.lags())))
+  check_variety_with_lag(compare_with_model(jobs.filter(job => job.lags())))
 }
 
 test "the shortest schedule in steps isn't the one to the minute, rounded up" {
