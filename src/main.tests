@@ -15,6 +15,35 @@ const gears = "--steel 0.2 --case-depth 0.8 --surface 0.8 --min-potential 0.6 --
 // The gears' command line, where `changes` override its options.
 fn gears_with(changes: Str) -> List<Text> { "{gears} {changes}".words().map(word => Text(word)) }
 
+fn command_line(job: Job) -> List<Text> {
+  line = "--steel {job.steel} --case-depth {job.case_depth} --case-carbon {job.case_carbon}"
+    + " --surface {job.surface} --tolerance {job.tolerance} --margin {job.margin}"
+    + " --min-potential {job.min_potential} --max-potential {job.max_potential}"
+    + " --max-time {job.max_time.seconds()}s --diffusion {job.diffusion}"
+    + (if job.step == 1m { "" } else { " --step {job.step.seconds()}s" })
+    + if job.transfer is some(transfer) { " --transfer {transfer}" } else { "" }
+  line.words().map(word => Text(word))
+}
+
+// How a run of the command ended, and what it wrote to standard output and standard error.
+pub data Run { exit_code: u8, printed: Text, errors: List<Text> }
+
+pub fn run_command(take arguments: List<Text>) -> Run {
+  var stdout = FakeStdout.new(), log = FakeLog.new(), env = FakeEnv.new()
+  env.arguments = arguments
+  exit_code = with Env = take env, Log = edit log, Stdout, Console = edit stdout { main() }
+  Run { exit_code, printed: stdout.out.utf8() else panic("the output is text"), errors: log.lines }
+}
+
+pub fn run_gears(changes: Str) -> Run { run_command(gears_with(changes)) }
+pub fn run_job(job: Job) -> Run { run_command(command_line(job)) }
+
+// What's printed for the job, if it's refused.
+pub fn refusal_of(job: Job) -> Text? {
+  run = run_job(job)
+  if run.exit_code == 1 { run.printed } else { none }
+}
+
 const saved_printouts = embed "../test/printouts/"
 
 test "each sample job gets exactly its saved printout" {
@@ -50,37 +79,37 @@ test "each sample job gets exactly its saved printout" {
   )
 
   saved = saved_printouts.first_where(file => file.0 == "{name}.out") else panic("it's saved")
-  Env.arguments = gears_with(changes)
-  expect main() == 0 and Stdout.out == saved.1 and Log.lines.is_empty()
+  run = run_gears(changes)
+  expect run.exit_code == 0 and run.printed.bytes == saved.1 and run.errors.is_empty()
 }
 
 test "a refusal is for the longest run that's whole steps" {
-  Env.arguments = gears_with("--steel 8620 --max-time {each("2h", "2h14m59s")} --step 15m")
-  expect main() == 1
-  expect Stdout.out
+  run = run_gears("--steel 8620 --max-time {each("2h", "2h14m59s")} --step 15m")
+  expect run.exit_code == 1
+  expect run.printed
     == "No schedule that was tried meets both targets.\n"
       + "\nThe obstacle is the case depth (0.800 mm to 0.40% carbon, plus a 5% margin).\n"
       + "Boosting at 1.10% for all of the 2 h 00 min reaches only 0.732 mm.\n"
 }
 
 test "a stage that isn't needed is shown as none" {
-  Env.arguments = gears_with("--max-potential 0.8")
-  expect main() == 0 and Stdout.out.contains("  Diffuse  none\n")
+  run = run_gears("--max-potential 0.8")
+  expect run.exit_code == 0 and run.printed.contains("  Diffuse  none\n")
 }
 
 test "a row that has exactly the case carbon is marked as case" {
-  Env.arguments =
-    gears_with("--case-depth 1 --margin 0 --max-potential 0.8 --diffusion 2.4733451e-5")
+  run = run_gears("--case-depth 1 --margin 0 --max-potential 0.8 --diffusion 2.4733451e-5")
 
-  expect main() == 0 and Stdout.out.contains("     1.000       0.400  ####################\n")
+  expect run.exit_code == 0
+    and run.printed.contains("     1.000       0.400  ####################\n")
 }
 
 test "a case that only just reaches the wanted depth isn't shown as less" {
-  Env.arguments = gears_with(
+  run = run_gears(
     "--case-depth 1.001 --margin 0 --max-potential 0.8 --diffusion 2.4782857609573083e-5"
   )
 
-  expect main() == 0 and Stdout.out.contains("  Case depth      1.001 mm (wanted: 1.001 mm")
+  expect run.exit_code == 0 and run.printed.contains("  Case depth      1.001 mm (wanted: 1.001 mm")
 }
 
 test "each obstacle is named and explained" {
@@ -112,8 +141,9 @@ test "each obstacle is named and explained" {
     ),
   )
 
-  Env.arguments = gears_with(changes)
-  expect main() == 1 and Stdout.out == "No schedule that was tried meets both targets.\n{expected}"
+  run = run_gears(changes)
+  expect run.exit_code == 1
+    and run.printed == "No schedule that was tried meets both targets.\n{expected}"
 }
 
 test "so is each obstacle to a lagging surface" {
@@ -143,21 +173,22 @@ test "so is each obstacle to a lagging surface" {
     ),
   )
 
-  Env.arguments = gears_with("--steel 8620 --transfer 1.3e-4 {changes}")
-  expect main() == 1 and Stdout.out == "No schedule that was tried meets both targets.\n{expected}"
+  run = run_gears("--steel 8620 --transfer 1.3e-4 {changes}")
+  expect run.exit_code == 1
+    and run.printed == "No schedule that was tried meets both targets.\n{expected}"
 }
 
 test "a refusal doesn't rule out runs at a potential that it never tried" {
   job = "--case-depth 2 --case-carbon 0.5 --min-potential 0.4 --max-time 27h30m"
-  Env.arguments = gears_with("{job} --surface 0.6 --tolerance 0.05")
-  expect main() == 1
-  expect Stdout.out.starts_with("No schedule that was tried")
-  expect Stdout.out.contains("diffusing at 0.60%")
+  run = run_gears("{job} --surface 0.6 --tolerance 0.05")
+  expect run.exit_code == 1
+  expect run.printed.starts_with("No schedule that was tried")
+  expect run.printed.contains("diffusing at 0.60%")
 
   // Diffusing at 0.55% fits the same furnace, and leaves the surface from 0.55% to 0.65%.
-  Env.arguments = gears_with("{job} --surface 0.55 --tolerance 0.1")
-  expect main() == 0 and Stdout.out.contains("  Surface carbon  0.550%")
-  expect Stdout.out.contains("  Richest point   0.650%")
+  leaner = run_gears("{job} --surface 0.55 --tolerance 0.1")
+  expect leaner.exit_code == 0 and leaner.printed.contains("  Surface carbon  0.550%")
+  expect leaner.printed.contains("  Richest point   0.650%")
 }
 
 test "nor does it rule out runs between the steps" {
@@ -184,26 +215,27 @@ test "nor does it rule out runs between the steps" {
     ),
   )
 
-  Env.arguments = gears_with("{job} --step {step}")
-  expect main() == 1 and Stdout.out == "No schedule that was tried meets both targets.\n{expected}"
+  run = run_gears("{job} --step {step}")
+  expect run.exit_code == 1
+    and run.printed == "No schedule that was tried meets both targets.\n{expected}"
 
   // To the minute, the same job can be done.
-  Env.arguments = gears_with(job)
-  expect main() == 0
+  expect run_gears(job).exit_code == 0
 }
 
 test "a deep case's warning is judged on the depth as it's shown" {
   // The first is 1.0009 mm before it's rounded down.
   (diffusion, shown, warns) = each(("1.239e-5", "1.000", false), ("1.24e-5", "1.001", true))
-  Env.arguments = gears_with("--margin 0 --step 12h --diffusion {diffusion}")
-  expect main() == 0 and Stdout.out.contains("  Case depth      {shown} mm (wanted: 0.800 mm")
-  expect Stdout.out.contains("Warning: this case is much deeper") == warns
+  run = run_gears("--margin 0 --step 12h --diffusion {diffusion}")
+  expect run.exit_code == 0
+    and run.printed.contains("  Case depth      {shown} mm (wanted: 0.800 mm")
+  expect run.printed.contains("Warning: this case is much deeper") == warns
 }
 
 test "a refusal warns of figures in the wrong unit" {
-  Env.arguments = gears_with("--diffusion 2.5e-11 --transfer 1.3e-7")
-  expect main() == 1
-  expect Stdout.out
+  run = run_gears("--diffusion 2.5e-11 --transfer 1.3e-7")
+  expect run.exit_code == 1
+  expect run.printed
     == "No schedule that was tried meets both targets.\n"
       + "\nThe obstacle is the case depth (0.800 mm to 0.40% carbon, plus a 5% margin).\n"
       + "Boosting at 1.10% for all of the 12 h 00 min reaches only 0.001 mm.\n"
@@ -227,49 +259,32 @@ test "a refusal says so if the job can be done to the minute" {
     ),
   )
 
-  Env.arguments = gears_with("{changes} --step 15m")
-  expect main() == 1 and Stdout.out == "No schedule that was tried meets both targets.\n{expected}"
+  run = run_gears("{changes} --step 15m")
+  expect run.exit_code == 1
+    and run.printed == "No schedule that was tried meets both targets.\n{expected}"
 }
 
 test "a refusal for lack of time warns of a furnace that's too rich" {
-  Env.arguments = gears_with("--transfer 1.3e-4 --min-potential 1 --max-time 2h")
-  expect main() == 1
-  expect Stdout.out
+  run = run_gears("--transfer 1.3e-4 --min-potential 1 --max-time 2h")
+  expect run.exit_code == 1
+  expect run.printed
     == "No schedule that was tried meets both targets.\n"
       + "\nThe obstacle is the case depth (0.800 mm to 0.40% carbon, plus a 5% margin).\n"
       + "Boosting at 1.10% for all of the 2 h 00 min reaches only 0.572 mm.\n"
       + "\nWarning: the furnace can't go below 1.00%, so a longer run may be too rich.\n"
 }
 
-fn command_line(job: Job) -> List<Text> {
-  line = "--steel {job.steel} --case-depth {job.case_depth} --case-carbon {job.case_carbon}"
-    + " --surface {job.surface} --tolerance {job.tolerance} --margin {job.margin}"
-    + " --min-potential {job.min_potential} --max-potential {job.max_potential}"
-    + " --max-time {job.max_time.seconds()}s --diffusion {job.diffusion}"
-    + (if job.step == 1m { "" } else { " --step {job.step.seconds()}s" })
-    + if job.transfer is some(transfer) { " --transfer {transfer}" } else { "" }
-  line.words().map(word => Text(word))
-}
-
-// Runs the job from its command line, and returns the exit code and all that's printed.
-fn run(job: Job) -> (u8, Text) {
-  var stdout = FakeStdout.new(), env = FakeEnv.new()
-  env.arguments = command_line(job)
-  exit_code = with Env = take env, Stdout, Console = edit stdout { main() }
-  (exit_code, stdout.out.utf8() else panic("the output is text"))
-}
-
 // Checks all that's printed for the job against the model.
 fn check_printout(job: Job) {
-  (exit_code, text) = run(job)
+  run = run_job(job)
   match model.answer(job) {
     :schedule(schedule) => {
-      expect exit_code == 0
-      printout.check_recommendation(text, job, schedule)
+      expect run.exit_code == 0
+      printout.check_recommendation(run.printed, job, schedule)
     }
     :refusal(blames) => {
-      expect exit_code == 1
-      printout.check_refusal(text, job, blames)
+      expect run.exit_code == 1
+      printout.check_refusal(run.printed, job, blames)
     }
   }
 }
@@ -326,7 +341,7 @@ test "every figure that's printed for a lagging job is right" (seed: u64) {
 
 test "and no schedule at all belies its refusal" (seed: u64) {
   for job in model.lagging_jobs(seed, 40) {
-    if run(job) is (1, text) {
+    if refusal_of(job) is some(text) {
       printout.check_shortfall(text)
       printout.check_every_schedule(text, job)
     }
@@ -346,7 +361,7 @@ test "and both hold for each obstacle to a lagging surface" {
 
   expect model.blame_for(job) == [blame]
   check_printout(job)
-  printout.check_every_schedule(run(job).1, job)
+  printout.check_every_schedule(run_job(job).printed, job)
 }
 
 test "every figure that's printed for a job in steps is right" (seed: u64) {
@@ -356,7 +371,7 @@ test "every figure that's printed for a job in steps is right" (seed: u64) {
 test "and no schedule belies its refusal, in steps or between them" (seed: u64) {
   set_time_limit(120s)
   for job in model.stepped_jobs(seed, 40) {
-    if run(job) is (1, text) {
+    if refusal_of(job) is some(text) {
       printout.check_shortfall(text)
       printout.check_every_schedule(text, job)
       printout.check_steps_ruled_out(text, job)
@@ -366,13 +381,13 @@ test "and no schedule belies its refusal, in steps or between them" (seed: u64) 
 
 test "any refusal shows what its depth falls short of" (small: SmallJob, seed: u64) {
   for job in model.shop_jobs(seed) + [small.job()] {
-    if run(job) is (1, text) { printout.check_shortfall(text) }
+    if refusal_of(job) is some(text) { printout.check_shortfall(text) }
   }
 }
 
 test "no run that a refusal rules out would have worked" (seed: u64) {
   for job in model.shop_jobs(seed) {
-    if run(job) is (1, text) { printout.check_runs_ruled_out(text, job) }
+    if refusal_of(job) is some(text) { printout.check_runs_ruled_out(text, job) }
   }
 }
 
@@ -392,9 +407,10 @@ fn check_deep_edge(minutes: RunMinutes, margin: Margin) {
   var counts = List<Int>()
   for microns in edge - 2..=edge + 1 {
     job = Job { ..one_run, case_depth: Millimeters.units(microns), margin }
-    (exit_code, text) = run(job)
-    expect exit_code == 0 and warnings_in(text) == printout.schedule_warnings(text, job)
-    counts.push(warnings_in(text).size)
+    run = run_job(job)
+    expect run.exit_code == 0
+      and warnings_in(run.printed) == printout.schedule_warnings(run.printed, job)
+    counts.push(warnings_in(run.printed).size)
   }
 
   expect counts.first() == 1 and counts.last() == 0
@@ -408,14 +424,15 @@ test "and after any run" (minutes: RunMinutes, margin: Margin) { check_deep_edge
 
 // Expects just the warnings that are due, and returns the exit code.
 fn check_warnings(job: Job) -> u8 {
-  (exit_code, text) = run(job)
-  if exit_code == 0 {
-    expect warnings_in(text) == printout.schedule_warnings(text, job)
+  run = run_job(job)
+  if run.exit_code == 0 {
+    expect warnings_in(run.printed) == printout.schedule_warnings(run.printed, job)
   } else {
-    expect exit_code == 1 and warnings_in(text) == printout.refusal_warnings(text, job)
+    expect run.exit_code == 1
+      and warnings_in(run.printed) == printout.refusal_warnings(run.printed, job)
   }
 
-  exit_code
+  run.exit_code
 }
 
 // The ends of a range, the floats just outside it, and `usual` in units from tiny to huge.
@@ -445,10 +462,10 @@ test "a refusal's word on the step is borne out by running the job with --step 1
   var in_the_way = 0, blameless = 0
   for seed in 0..150 {
     for job in model.stepped_jobs(u64(seed), 600) {
-      (1, refusal) = run(job) else continue
-      (exit_code, retried) = run(Job { ..job, step: 1m })
-      if exit_code == 0 {
-        total = retried.lines()[3].trim_prefix("  Total    ")
+      refusal = refusal_of(job) else continue
+      retried = run_job(Job { ..job, step: 1m })
+      if retried.exit_code == 0 {
+        total = retried.printed.lines()[3].trim_prefix("  Total    ")
         expect refusal.contains("With --step 1m, a run of {total} works.")
         in_the_way += 1
       } else {
@@ -467,7 +484,7 @@ test "any refusal speaks of the lowest potential once, just when it's above the 
     top = drawn.surface + drawn.tolerance
     for min_potential in [top, top + 0.001, top + 0.2] {
       job = Job { ..drawn, min_potential, max_potential: max(min_potential, drawn.max_potential) }
-      if run(job) is (1, text) {
+      if refusal_of(job) is some(text) {
         expect text.count("furnace can't go below") == if min_potential == top { 0 } else { 1 }
       }
     }
@@ -485,7 +502,7 @@ test "a refusal can have all four of its warnings" {
     transfer: 4e-3,
   }
 
-  expect warnings_in(run(job).1).size == 4
+  expect warnings_in(run_job(job).printed).size == 4
   check_printout(job)
 }
 
@@ -527,27 +544,27 @@ test "a job that makes no sense is refused, and the option is named" {
     ("--tolerance", "0.0005"),
   )
 
-  Env.arguments = gears_with("{option} {value}")
-  expect main() == 2 and Stdout.out == "" and Log.lines is [line] and line.contains(option)
+  run = run_gears("{option} {value}")
+  expect run.exit_code == 2 and run.printed == "" and run.errors is [line] and line.contains(option)
 }
 
 test "the help lists just the grades that --steel takes" {
-  Env.arguments = ["--help"]
-  expect main() == 0 and Log.lines.is_empty()
-  expect Stdout.out.starts_with("usage: carburize [options]\n")
-  expect Stdout.out.contains("in percent, or {steel.grade_labels().join(", ")} (required)\n")
+  run = run_command(["--help"])
+  expect run.exit_code == 0 and run.errors.is_empty()
+  expect run.printed.starts_with("usage: carburize [options]\n")
+  expect run.printed.contains("in percent, or {steel.grade_labels().join(", ")} (required)\n")
 }
 
 test "the help gives the transfer coefficient's unit and an example" {
-  Env.arguments = ["--help"]
-  expect main() == 0 and Stdout.out.contains("--transfer B")
-  expect Stdout.out.contains("transfer coefficient in mm/s, such as 1.3e-4")
+  run = run_command(["--help"])
+  expect run.exit_code == 0 and run.printed.contains("--transfer B")
+  expect run.printed.contains("transfer coefficient in mm/s, such as 1.3e-4")
 }
 
 test "the help gives an example of a step" {
-  Env.arguments = ["--help"]
-  expect main() == 0 and Stdout.out.contains("--step TIME")
-  expect Stdout.out.contains("such as 5m or 1h")
+  run = run_command(["--help"])
+  expect run.exit_code == 0 and run.printed.contains("--step TIME")
+  expect run.printed.contains("such as 5m or 1h")
 }
 
 test "output that's lost gives exit code 4, whatever it was" {
