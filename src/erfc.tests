@@ -70,7 +70,7 @@ test "scaled erfc falls from 1 to 0, over every size of float" {
   expect scaled(F64.infinity()) == 0.0
 }
 
-test "scaled erfc refuses an impossible answer too" {
+test "scaled erfc refuses an impossible answer" {
   Libm.erfc.answer_next(0.9)
   expect scaled(2.0) fails ImpossibleErfc { .. }
 }

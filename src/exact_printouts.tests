@@ -103,7 +103,7 @@ test "each obstacle is named and explained" {
     and run.printed == "No schedule that was tried meets both targets.\n{expected}"
 }
 
-test "so is each obstacle to a lagging surface" {
+test "each obstacle to a lagging surface is named and explained" {
   depth = "\nThe obstacle is the case depth (0.800 mm to 0.40% carbon, plus a 5% margin).\n"
   surface = "\nThe obstacle is the surface carbon (0.80%, give or take 0.05%).\n"
   (changes, expected) = each(
@@ -148,7 +148,7 @@ test "a refusal doesn't rule out runs at a potential that it never tried" {
   expect leaner.printed.contains("  Richest point   0.650%")
 }
 
-test "nor does it rule out runs between the steps" {
+test "a refusal doesn't rule out runs between the steps" {
   (job, step, expected) = each(
     (
       "--max-time 2h10m --max-potential 1.4",

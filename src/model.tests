@@ -1,5 +1,6 @@
-// Jobs for the tests, and a slow planner to compare with. It's written from the rules in NOTES.md.
-// It tries every schedule, looks for the peak by sampling, and uses Stet's erfc and not C's.
+// Jobs for the tests, and a slow planner to compare with. It's written from the rules in README.md
+// and NOTES.md. It tries every schedule, looks for the peak by sampling, and uses Stet's erfc and
+// not C's.
 import math { pi }
 import random
 import ./job { Job, Millimeters }

@@ -91,7 +91,7 @@ test "any job at all gets a plan or an obstacle" (
   _ = recommend(Job { ..job, step, transfer: each(none, transfer) }) catch Blocked(_) { return }
 }
 
-test "so do the gears, at any transfer coefficient and any length of run" {
+test "the gears get a plan or an obstacle, at any transfer coefficient and length of run" {
   set_time_limit(120s)
   max_time = each(1m, 12h, 300_000_000h)
   for exponent in -1074..=1023 by 3 {

@@ -10,16 +10,16 @@ test "every figure that's printed for a small job is right" (small: SmallJob) {
   check_printout(small.job())
 }
 
-test "so is every figure for a shop's job" (seed: u64) {
+test "every figure that's printed for a shop's job is right" (seed: u64) {
   for job in model.shop_jobs(seed) { check_printout(job) }
 }
 
-test "and when the richest point is a hair past half a micron" {
+test "the printout is right when the richest point is a hair past half a micron" {
   // It's at 0.23650007 mm, so the model has to find it finely to agree with 0.237.
   for job in model.shop_jobs(4768) { check_printout(job) }
 }
 
-test "and for jobs that differ from the gears in what's printed" {
+test "the printout is right for jobs whose lines differ from the gears'" {
   job = each(
     Job { ..model.gears, min_potential: 0.85 },  // It can't diffuse at the wanted surface.
     Job { ..model.gears, max_potential: 0.75 },  // Nor can it boost up to that.
@@ -32,7 +32,7 @@ test "and for jobs that differ from the gears in what's printed" {
   check_printout(Job { ..job, steel: Steel { carbon: 0.165 }, case_carbon: each(0.35, 0.5) })
 }
 
-test "and at the ends of what the options allow" {
+test "the printout is right at the ends of what the options allow" {
   check_printout(
     each(
       Job { ..model.gears, margin: each(0, 100) },
@@ -44,7 +44,7 @@ test "and at the ends of what the options allow" {
   )
 }
 
-test "and when there's no time to diffuse" {
+test "the printout is right when there's no time to diffuse" {
   job = Job { ..model.gears, case_carbon: each(0.35, 0.45), surface: 0.5, min_potential: 0.4 }
   hurried = Job { ..job, max_time: (search.shortest(job).total() - 1) * 1m }
   expect model.can_be_deep(hurried) and model.can_meet_surface(hurried)
@@ -56,7 +56,7 @@ test "every figure that's printed for a lagging job is right" (seed: u64) {
   for job in model.lagging_jobs(seed, each(40, 1800)) { check_printout(job) }
 }
 
-test "and no schedule at all belies its refusal" (seed: u64) {
+test "no schedule at all belies a lagging job's refusal" (seed: u64) {
   for job in model.lagging_jobs(seed, 40) {
     if refusal_of(job) is some(text) {
       printout.check_shortfall(text)
@@ -65,7 +65,7 @@ test "and no schedule at all belies its refusal" (seed: u64) {
   }
 }
 
-test "and both hold for each obstacle to a lagging surface" {
+test "each obstacle to a lagging surface has the right figures, and no schedule belies it" {
   hour = Job { ..model.lagging_gears, max_time: 1h, case_depth: 0.2 }
   (job, blame) = each<(Job, Blame)>(
     (Job { ..hour, case_depth: 0.8 }, :depth),
@@ -85,7 +85,7 @@ test "every figure that's printed for a job in steps is right" (seed: u64) {
   for job in model.stepped_jobs(seed, each(40, 1800)) { check_printout(job) }
 }
 
-test "and no schedule belies its refusal, in steps or between them" (seed: u64) {
+test "no schedule, in steps or between them, belies the refusal of a job in steps" (seed: u64) {
   set_time_limit(120s)
   for job in model.stepped_jobs(seed, 40) {
     if refusal_of(job) is some(text) {

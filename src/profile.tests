@@ -58,7 +58,7 @@ test "the sum of curves matches a simulation of the steel" {
   }
 }
 
-test "so does the sum of lagging curves, whichever way carbon crosses the surface" {
+test "the sum of lagging curves matches a simulation, whichever way carbon crosses the surface" {
   conditions = Conditions { ..gears, diffuse: each(0.8, 0.1), transfer: each(1e-5, 1.3e-4, 1e-3) }
   (boost, diffuse) = each((120, 0), (0, 120), (100, 20), (30, 90))
   profile = Profile { conditions, schedule: Schedule { boost, diffuse } }
@@ -96,7 +96,7 @@ test "no depth is richer than the peak" {
   for step in 0..400 { expect profile.read(F64(step) * 0.002).carbon <= peak.carbon }
 }
 
-test "nor is any under a lagging surface" {
+test "no depth under a lagging surface is richer than the peak" {
   profile = Profile {
     conditions: Conditions { ..gears, transfer: each(5e-324, 1e-5, 1.3e-4, 1e-3, 1.0, 1.7e308) },
     schedule: Schedule { boost: each(0, 1, 45, 600), diffuse: each(0, 1, 45, 600) },

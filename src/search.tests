@@ -16,7 +16,7 @@ test "any small job gets the schedule that trying them all finds" (small: SmallJ
 }
 
 // Generated jobs often have no schedule, and each of these has one.
-test "so do jobs that need both stages" {
+test "jobs that need both stages get the schedule that trying them all finds" {
   job = Job {
     ..gears,
     case_depth: each(0.1, 0.17, 0.23),

@@ -103,7 +103,12 @@ test "a deep case's warning begins at the right micron, for any margin" {
   check_deep_edge(each(1, 45, 600, 6000), each(0..=100))
 }
 
-test "and after any run" (minutes: RunMinutes, margin: Margin) { check_deep_edge(minutes, margin) }
+test "a deep case's warning begins at the right micron, after any run" (
+  minutes: RunMinutes,
+  margin: Margin,
+) {
+  check_deep_edge(minutes, margin)
+}
 
 test "a figure is warned of just when it's outside its range, in a schedule or a refusal" {
   set_time_limit(120s)
