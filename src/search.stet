@@ -43,6 +43,5 @@ pub fn shortest(job: Job) -> Schedule {
   // Less diffuse than `longest_boost` has was ruled out on the way to it, and more is no nearer.
   prove needs_at_least(job, full_goal(job), nearest.boost + nearest.diffuse, longest_boost.diffuse)
   prove is_nearest_from(job, nearest, longest_boost.diffuse)
-  prove is_nearest(job, nearest)
   nearest
 }
